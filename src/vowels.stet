@@ -24,6 +24,22 @@ pub fn squared_distance(a: Point, b: Point) -> Int {
 
 pub fn distance(a: Point, b: Point) -> Int { squared_distance(a, b).isqrt() }
 
+// Returns the point that is `length` along the way to `target`, or the target if that is nearer.
+// A negative length backs away.
+pub fn step(from: Point, target: Point, length: Int) -> Point {
+  whole = distance(from, target)
+  if whole <= max(length, 0) { return target }
+  Point {
+    x: from.x + share(target.x - from.x, length, whole),
+    y: from.y + share(target.y - from.y, length, whole),
+  }
+}
+
+// Rounds to the nearest.
+fn share(amount: Int, part: Int, whole: Int) -> Int {
+  (2 * amount * part + whole).floor_div(2 * whole)
+}
+
 // Returns the vowel whose old home the point is in, which is what the first speaker would hear
 // there. A point exactly on a border belongs to the vowel that is listed first.
 pub fn home_at(point: Point) -> Vowel {
@@ -45,3 +61,11 @@ test "a border belongs to one home, and the next step to the other" {
 }
 
 expect distance(Point { x: 1, y: 9 }, Point { x: 4, y: 5 }) == 5
+
+test "a step goes toward its target or away, and never past it" {
+  (from, target) = (Point { x: 100, y: 100 }, Point { x: 130, y: 60 })
+  expect step(from, target, 5) == Point { x: 103, y: 96 }
+  expect step(from, target, -5) == Point { x: 97, y: 104 }
+  expect step(from, target, 51) == target
+  expect step(target, target, -5) == target
+}
