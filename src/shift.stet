@@ -1,6 +1,7 @@
 // The plot of a vowel shift. One vowel at a time sets out for another home. If that home is taken,
 // its tenant has to flee, which carries the chain on, or be swallowed, which ends it.
 import random { Rng }
+import ./pace
 import ./speech { Speech }
 import ./vowels { Point, Vowel }
 
@@ -16,7 +17,6 @@ pub type Event =
 // Distances are in the mouth's units, and speeds in those units for each season.
 const elbow_room = 64  // A vowel backs away from a traveler that is nearer than this.
 const hearthside = 36  // An intruder that gets this near the hearth has won the home.
-const doorstep = 76    // This near the hearth, a traveler starts to hesitate.
 const walking_speed = 3
 const running_speed = 5
 
@@ -51,7 +51,7 @@ data Journey {
   route: Route,
   speed: Int,
   is_past_middle: Bool = false,
-  seasons_at_door: Int = 0,
+  seasons_since_border: Int = 0,
   has_met_tenant: Bool = false,
 }
 
@@ -59,7 +59,6 @@ type Phase = resting(seasons_left: Int) | traveling(Journey) | swallowing(eater:
 
 // `berths` has the home that each vowel holds or is making for.
 pub type Shift { pub readonly speech: Speech, berths: [Vowel; 6], phase: Phase, rng: Rng }
-  claim every method { speech.keeps_mergers(old @speech, @speech) }
 
 pub fn Shift.new(take rng: Rng) -> Shift {
   Shift { speech: Speech.first(), berths: [:ee, :ay, :eye, :aw, :oh, :oo], phase: :resting(6), rng }
@@ -67,6 +66,8 @@ pub fn Shift.new(take rng: Rng) -> Shift {
 
 // Moves on by one season. Only a vowel in `restless` may start a new chain.
 pub fn Shift.advance(edit self, restless: [Vowel]) -> Event? {
+  claim speech.keeps_mergers(old @speech, @speech)
+
   match @phase {
     :resting(seasons_left) => {
       for vowel in @speech.survivors() { @speech.move(vowel, @step_home(vowel)) }
@@ -89,7 +90,7 @@ fn Shift.step_home(self, vowel: Vowel) -> Point {
   vowels.step(@speech.place(vowel), @berth(vowel).hearth, walking_speed)
 }
 
-fn Shift.rest(edit self) { @phase = :resting(@rng.between(16, 32)) }
+fn Shift.rest(edit self) { @phase = :resting(@rng.between(24, 48)) }
 
 fn Shift.set_out(edit self, vowel: Vowel, route: Route, speed: Int) {
   @berths[Int(vowel)] = route.to
@@ -110,7 +111,7 @@ fn pick_route(edit rng: Rng, choices: [Route]) -> Route? {
   choices[try rng.weighted(choices.map(route => route.weight))]
 }
 
-// Returns where a traveler is a season later. At the door it goes forward, loses its nerve, backs
+// Returns where a traveler is a season later. At the border it goes forward, loses its nerve, backs
 // out and tries again, which is what makes a word waver.
 fn Journey.step(edit self, from: Point) -> Point {
   if @route.is_dive and not @is_past_middle {
@@ -119,17 +120,15 @@ fn Journey.step(edit self, from: Point) -> Point {
     return next
   }
 
-  hearth = @route.to.hearth
-  is_at_door = vowels.home_at(from) == @route.to and vowels.distance(from, hearth) < doorstep
-  if is_at_door or @seasons_at_door > 0 { @seasons_at_door += 1 }
-  speed = match @seasons_at_door {
+  if vowels.home_at(from) == @route.to or @seasons_since_border > 0 { @seasons_since_border += 1 }
+  speed = match @seasons_since_border {
     0 => @speed
     1..=3 => 2
     4..=10 => -2
-    else => 2
+    else => walking_speed
   }
 
-  vowels.step(from, hearth, speed)
+  vowels.step(from, @route.to.hearth, speed)
 }
 
 fn Shift.travel(edit self, take journey: Journey) -> Event? {
@@ -148,7 +147,10 @@ fn Shift.travel(edit self, take journey: Journey) -> Event? {
   }
 
   if not journey.has_met_tenant {
-    if @speech.home(vowel) != home { return none }
+    if @speech.home(vowel) != home or not pace.nearly_collide(@speech, vowel, tenant) {
+      return none
+    }
+
     @phase = :traveling(Journey { ..journey, has_met_tenant: true })
     return :crowds(vowel, tenant)
   }

@@ -1,0 +1,91 @@
+// The three hundred years that a seed invents, season by season.
+import random { Rng }
+import ./archive
+import ./pace
+import ./shift { Event, Shift }
+import ./speech { Speech }
+import ./vowels { Vowel }
+import ./warnings { Warning }
+
+pub const years = 300
+pub const seasons_per_year = 4
+pub const last_season = years * seasons_per_year
+
+// Nothing new starts after this, so that the last chain can finish in time.
+const last_restless_season = 270 * seasons_per_year
+
+pub data Season { speech: Speech, event: Event? }
+
+// `seasons[0]` is when the warning is first spoken, and `seasons[last_season]` is when it arrives.
+pub type History {
+  pub readonly seed: u64,
+  pub readonly warning: Warning,
+  pub readonly seasons: List<Season>,
+}
+  claim @seasons.size == last_season + 1
+  claim never_part(@seasons)
+  claim @warning.is_garbled(@seasons[last_season].speech)
+
+// Vowels that are merged in one season are merged in every later one.
+spec fn never_part(seasons: [Season]) -> Bool {
+  every later in 0..seasons.size {
+    every earlier in 0..later {
+      speech.keeps_mergers(seasons[earlier].speech, seasons[later].speech)
+    }
+  }
+}
+
+pub fn year_of(season: Size) -> Int { season / seasons_per_year }
+
+// Drafts histories until one garbles the warning and is worth watching. That takes a few tries.
+pub fn History.invent(seed: u64) -> History {
+  warning = archive.for_seed(seed)
+  var rng = random.new(seed)
+  loop {
+    seasons = draft(warning, random.new(rng.next()))
+    if warning.is_garbled(seasons[last_season].speech) and is_worth_watching(warning, seasons) {
+      return History { seed, warning, seasons }
+    }
+  }
+}
+
+pub fn History.last_speech(self) -> Speech { @seasons[last_season].speech }
+
+fn draft(warning: Warning, take rng: Rng) -> List<Season> {
+  claim result.size == last_season + 1 and never_part(result)
+
+  var plot = Shift.new(rng)
+  var seasons: List<Season> = [Season { speech: plot.speech, event: none }]
+  for season in 1..last_season + 1 {
+    invariant seasons.size == season and never_part(seasons)
+    invariant every past in seasons { speech.keeps_mergers(past.speech, plot.speech) }
+
+    event = plot.advance(restless_vowels(warning, season))
+    seasons.push(Season { speech: plot.speech, event })
+  }
+
+  seasons
+}
+
+// The noun's vowel goes first, so that a word starts to waver early on.
+fn restless_vowels(warning: Warning, season: Int) -> List<Vowel> {
+  if season < 5 * seasons_per_year { return [warning.noun.vowel] }
+  if season > last_restless_season { return [] }
+  Vowel.all.map(vowel => vowel)
+}
+
+// A good history has a chase and a merger, takes each word through at least three spellings, is
+// calm more often than not, and ends with every vowel at rest.
+fn is_worth_watching(warning: Warning, seasons: [Season]) -> Bool {
+  last = seasons.last() else return false
+  seasons.count(season => season.event is some(:flees(_, _, _))) >= 4
+    and seasons.any(season => season.event is some(:swallows(_, _)))
+    and homes_visited(warning.verb.vowel, seasons) >= 3
+    and homes_visited(warning.noun.vowel, seasons) >= 3
+    and seasons.count(season => pace.has_near_collision(season.speech)) <= last_season * 2 / 5
+    and Vowel.all.all(vowel => last.speech.place(vowel) == last.speech.home(vowel).hearth)
+}
+
+fn homes_visited(vowel: Vowel, seasons: [Season]) -> Int {
+  Set.of(seasons.map(season => season.speech.home(vowel))).size
+}
