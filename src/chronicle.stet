@@ -1,0 +1,147 @@
+// A history put into words: how the warning was left, what befell it, and how it was obeyed.
+import ./history { History }
+import ./shift { Event }
+import ./speech { Speech }
+import ./vowels { Vowel }
+import ./warnings { Warning, Word }
+
+pub type Ink = plain | faint | gold | vowel(Vowel)
+pub data Span { text: Text, ink: Ink = :plain }
+pub type Line = List<Span>
+
+pub type Topic = vowels | words
+pub data Entry { season: Size, topic: Topic, line: Line }
+
+pub const title = "THE THREE HUNDRED YEAR WARNING"
+
+// A word has stopped wavering this many seasons after it first crosses a border.
+const wavering_seasons = 16
+
+const ancestors: List<Text> = ["Old Maud", "Wise Osric", "Goody Prewitt", "Blind Hob", "Dame Edith"]
+
+const keepers: List<Text> = [
+  "Tamsin", "Philippa", "Winifred", "Bernadette", "Hester", "Gwen", "Ottilie",
+]
+
+pub fn plain(text: Str) -> Span { Span { text } }
+pub fn faint(text: Str) -> Span { Span { text, ink: :faint } }
+pub fn gold(text: Str) -> Span { Span { text, ink: :gold } }
+
+pub fn text_of(line: [Span]) -> Text { line.map(span => span.text).join("") }
+
+fn named(vowel: Vowel) -> Span { Span { text: vowel.label, ink: :vowel(vowel) } }
+
+fn spoken(word: Word, now: Speech) -> Span {
+  claim result.text == word.heard(now).spelling and result.ink == :vowel(now.voice(word.vowel))
+
+  heard = word.heard(now)
+  Span { text: heard.spelling, ink: :vowel(heard.wears) }
+}
+
+// Returns the warning as its first speaker would hear it now.
+pub fn warning_line(warning: Warning, now: Speech) -> Line {
+  [spoken(warning.verb, now), plain(" THE "), spoken(warning.noun, now)]
+}
+
+pub fn label(story: History) -> Text { "an invented history, seed {story.seed}" }
+
+fn name_from(names: [Text], story: History) -> Str { names[Int(story.seed % u64(names.size))] }
+
+pub fn opening(story: History) -> List<Line> {
+  [
+    [plain(story.warning.danger)],
+    [plain("{name_from(ancestors, story)} leaves three words to be handed down: ")]
+      + warning_line(story.warning, Speech.first())
+      + [plain(".")],
+  ]
+}
+
+pub fn ending(story: History) -> List<Line> {
+  (warning, now) = (story.warning, story.last_speech())
+  [
+    [plain("The message reaches {name_from(keepers, story)}, twelfth Keeper of the Words: ")]
+      + warning_line(warning, now)
+      + [plain(".")],
+    [gold("Solemnly, she {warning.deed(now)}")],
+    [plain(warning.noun.reading(now).sequel)],
+    [plain(warning.disaster)],
+    [faint("{name_from(ancestors, story)} had said ")]
+      + warning_line(warning, Speech.first())
+      + [faint(". This was {label(story)}.")],
+  ]
+}
+
+// Returns all the news of the three centuries, in order.
+pub fn entries(story: History) -> List<Entry> {
+  var all = List<Entry>()
+  for season, moment in story.seasons {
+    if moment.event is some(event) {
+      all.push(Entry { season, topic: :vowels, line: describe(event, season) })
+    }
+  }
+
+  all += respellings(story, story.warning.verb) + respellings(story, story.warning.noun)
+  all.sorted_by(entry => entry.season)
+}
+
+// A word that wavers back and forth at a border is only news once, at its first crossing.
+fn respellings(story: History, word: Word) -> List<Entry> {
+  spans = story.seasons.map(moment => spoken(word, moment.speech))
+  var news = List<Entry>(), told = spans[0]
+  for season in 1..spans.size {
+    heard = spans[season]
+    if heard.text == spans[season - 1].text or heard.text == told.text { continue }
+
+    soon = spans[season..].first_items(wavering_seasons)
+    is_lapse = soon.any(later => later.text == told.text) and soon[soon.size - 1].text != heard.text
+    if is_lapse { continue }
+
+    news.push(Entry {
+      season,
+      topic: :words,
+      line: [told, plain(" wavers into "), heard, plain(".")],
+    })
+
+    told = heard
+  }
+
+  news
+}
+
+fn old_home(home: Vowel, visitor: Vowel) -> Text {
+  if home == visitor { "its own old home" } else { "{home.label}'s old home" }
+}
+
+// The season only varies the wording.
+fn describe(event: Event, season: Size) -> Line {
+  match event {
+    :creeps(vowel, home) => {
+      verb = ["creeps toward", "has designs on", "sidles up to"][season % 3]
+      [named(vowel), plain(" {verb} {old_home(home, vowel)}.")]
+    }
+    :drifts(vowel, home) => [named(vowel), plain(" drifts to {old_home(home, vowel)}, now empty.")]
+    :crowds(intruder, tenant) => {
+      (verb, rest) = [
+        (" crowds ", ". One of them must give."),
+        (" leans on ", ", and will not stop."),
+        (" is too close. ", " begins to sweat."),
+      ][season % 3]
+
+      [named(intruder), plain(verb), named(tenant), plain(rest)]
+    }
+    :flees(vowel, home, is_dive) => {
+      verb = if is_dive { "dives for" } else { ["flees to", "bolts for"][season % 2] }
+      [named(vowel), plain(" {verb} {old_home(home, vowel)}!")]
+    }
+    :swallows(eater, prey) => [
+      named(eater),
+      plain(" swallows "),
+      named(prey),
+      plain(". They will never part."),
+    ]
+    :settles(vowel, _) => [
+      named(vowel),
+      plain([" settles in.", " unpacks.", " finds room at last."][season % 3]),
+    ]
+  }
+}

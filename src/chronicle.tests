@@ -1,0 +1,37 @@
+test "the news follows each word from how it left to how it arrived" (seed: u64) {
+  story = History.invent(seed)
+  for word in [story.warning.verb, story.warning.noun] {
+    var spelling = copy word.first_spelling()
+    for entry in respellings(story, word) {
+      heard = word.heard(story.seasons[entry.season].speech).spelling
+      expect text_of(entry.line) == "{spelling} wavers into {heard}."
+      expect word.heard(story.seasons[entry.season - 1].speech).spelling != heard
+      spelling = heard
+    }
+
+    expect spelling == word.heard(story.last_speech()).spelling
+  }
+}
+
+test "the descendant acts on the words that arrived" (seed: u64) {
+  story = History.invent(seed)
+  lines = ending(story).map(line => text_of(line))
+  [verb, _, noun] = story.warning.text(story.last_speech()).words().list() else panic("three words")
+  deed = story.warning.verb.readings.first_where(reading => reading.spelling == verb)
+    else panic("no verb")
+  thing = story.warning.noun.readings.first_where(reading => reading.spelling == noun)
+    else panic("no noun")
+
+  expect lines[0].ends_with(": {verb} THE {noun}.")
+  expect lines[1] == "Solemnly, she " + deed.sense.replace("_", thing.sense)
+  expect lines[2] == thing.sequel
+  expect lines[4].ends_with("This was an invented history, seed {seed}.")
+}
+
+test "each event names who did what to whom" {
+  expect text_of(describe(:creeps(:oh, :oo), 0)) == "OH creeps toward OO's old home."
+  expect text_of(describe(:drifts(:ay, :ay), 0)) == "AY drifts to its own old home, now empty."
+  expect text_of(describe(:crowds(:oh, :oo), 0)) == "OH crowds OO. One of them must give."
+  expect text_of(describe(:flees(:ee, :eye, true), 0)) == "EE dives for EYE's old home!"
+  expect text_of(describe(:swallows(:oh, :oo), 0)) == "OH swallows OO. They will never part."
+}

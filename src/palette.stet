@@ -1,0 +1,66 @@
+// The colors: six bright glasses for the vowels, and gold and ivory for the rest.
+import colors { ColorSupport }
+import extra/tui
+import ./chronicle { Ink, Span }
+import ./speech { Speech }
+import ./vowels { Vowel }
+
+pub data Rgb { red: u8, green: u8, blue: u8 }
+
+pub fn rgb(code: u32) -> Rgb {
+  Rgb { red: u8.wrap(code >> 16), green: u8.wrap(code >> 8), blue: u8.wrap(code) }
+}
+
+pub fn Rgb.color(self) -> tui.Color { :rgb(@red, @green, @blue) }
+
+pub const gold = rgb(0xd9b25f)
+pub const ivory = rgb(0xf2e8d0)
+
+// The second color is for a terminal with only 16, where the nearest might be another vowel's.
+table glass(vowel: Vowel) -> (Rgb, tui.Color) {
+  :ee  => (rgb(0x35e0e8), :cyan)
+  :ay  => (rgb(0x6fe35a), :green)
+  :eye => (rgb(0xffe23d), :yellow)
+  :aw  => (rgb(0xff6a3d), :red)
+  :oh  => (rgb(0xff6ad5), :magenta)
+  :oo  => (rgb(0x7f95ff), :blue)
+}
+
+pub fn of(vowel: Vowel) -> Rgb { glass(vowel).0 }
+
+pub fn has_rich_color(support: ColorSupport) -> Bool { support is :ansi256 | :true_color }
+
+pub fn color_of(vowel: Vowel, support: ColorSupport) -> tui.Color {
+  if has_rich_color(support) { of(vowel).color() } else { glass(vowel).1 }
+}
+
+// A vowel's ink is looked up as it is drawn, so even old news changes color after a merger.
+pub fn style(ink: Ink, now: Speech, support: ColorSupport) -> tui.Style {
+  claim if ink is :vowel(vowel) { result.color == color_of(now.voice(vowel), support) }
+
+  match ink {
+    :plain => tui.Style {}
+    :faint => tui.Style { dim: true }
+    :gold => tui.Style {
+      color: if has_rich_color(support) { gold.color() } else { :usual },
+      bold: true,
+    }
+    :vowel(vowel) => tui.Style { color: color_of(now.voice(vowel), support), bold: true }
+  }
+}
+
+pub fn runs(line: [Span], now: Speech, support: ColorSupport) -> List<tui.Run> {
+  line.map(span => tui.Run { text: span.text, style: style(span.ink, now, support) })
+}
+
+test "no two vowels are sent in the same color" {
+  support = each(ColorSupport.ansi16, :ansi256, :true_color)
+  sent = Vowel.all.map(vowel => {
+    tui.format_runs(
+      runs([Span { text: "x", ink: :vowel(vowel) }], Speech.first(), support),
+      support,
+    )
+  })
+
+  expect Set.of(sent).size == 6
+}
