@@ -22,7 +22,6 @@ fn tell(story: History, sheet: Sheet) {
     io.write_stdout(scroll.season(story, entries, season, sheet))
   }
 
-  io.write_stdout("\n")
   for line in chronicle.ending(story) { io.write_stdout(sheet.print(line, story.last_speech())) }
 }
 

@@ -11,6 +11,21 @@ pub fn rgb(code: u32) -> Rgb {
   Rgb { red: u8.wrap(code >> 16), green: u8.wrap(code >> 8), blue: u8.wrap(code) }
 }
 
+pub type Percent = Int where 0 <= it <= 100
+
+// Returns the color that is this much of the way to `other`.
+pub fn Rgb.mix(self, other: Rgb, share: Percent) -> Rgb {
+  Rgb {
+    red: mix(@red, other.red, share),
+    green: mix(@green, other.green, share),
+    blue: mix(@blue, other.blue, share),
+  }
+}
+
+fn mix(from: u8, to: u8, share: Percent) -> u8 {
+  u8((Int(from) * (100 - share) + Int(to) * share) / 100)
+}
+
 pub fn Rgb.color(self) -> tui.Color { :rgb(@red, @green, @blue) }
 
 pub const gold = rgb(0xd9b25f)

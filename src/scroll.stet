@@ -2,7 +2,8 @@
 import colors { ColorSupport }
 import extra/tui
 import ./chronicle { Entry, Line, Span, faint, gold, plain }
-import ./history { History }
+import ./history { History, Season }
+import ./mosaic { Mosaic }
 import ./palette
 import ./speech { Speech }
 
@@ -22,10 +23,29 @@ pub fn Sheet.print(self, line: [Span], now: Speech) -> Text {
   printed
 }
 
+// Returns the mouth as it is in one season, with the warning underneath.
+pub fn plate(story: History, at: Size, sheet: Sheet) -> Text {
+  now = story.seasons[at].speech
+  picture = Mosaic.new(sheet.columns, sheet.columns / 4, sheet.support).draw(story, at)
+  rows = picture.runs().map(row => "{tui.format_runs(row, sheet.support)}\n")
+  (year, text) = ("Year {history.year_of(at)}:  ", story.warning.text(now))
+  indent = " ".repeat(max(sheet.columns - year.size - text.size, 0) / 2)
+  caption = sheet.print([faint(indent + year)] + chronicle.warning_line(story.warning, now), now)
+  "\n{rows.join("")}{caption}\n"
+}
+
+// A plate shows the start, the end, and each near collision that a word's own vowel is in.
+fn deserves_plate(story: History, at: Size) -> Bool {
+  Season { speech: now, event } = story.seasons[at]
+  some(:crowds(intruder, _)) = event else return at == 0 or at == history.last_season
+  now.are_merged(intruder, story.warning.verb.vowel)
+    or now.are_merged(intruder, story.warning.noun.vowel)
+}
+
 pub fn opening(story: History, sheet: Sheet) -> Text {
   heading: Line = [gold(chronicle.title), faint("  {chronicle.label(story)}")]
   lines = chronicle.opening(story).map(line => sheet.print(line, Speech.first()))
-  "{sheet.print(heading, Speech.first())}\n{lines.join("")}\n"
+  "{sheet.print(heading, Speech.first())}\n{lines.join("")}"
 }
 
 // Returns the news of one season, of which there is usually none.
@@ -40,5 +60,6 @@ pub fn season(story: History, entries: [Entry], at: Size, sheet: Sheet) -> Text 
     )
   }
 
+  if deserves_plate(story, at) { printed.add(plate(story, at, sheet)) }
   printed
 }

@@ -1,0 +1,243 @@
+// The mouth laid in tiles, with the vowels on top.
+import colors { ColorSupport }
+import extra/tui
+import ./history { History }
+import ./pace
+import ./palette { Rgb, rgb }
+import ./profile { Part }
+import ./speech { Speech }
+import ./vowels { Point, Vowel }
+
+type Tile =
+  | face(Part)
+  | ground(home: Vowel)
+  | border
+  | trail(Vowel)
+  | spark(Vowel)              // One of the tiles that flicker between two vowels.
+  | cluster(Vowel, rim: Int)  // `rim` goes from 0 in the middle to 100 at the edge.
+
+// `grain` is a fixed random number, which makes each tile a slightly different shade.
+data Spot { point: Point, tile: Tile, grain: Int }
+
+// The part of the picture that never moves. With rich color, a character is two tiles, one above
+// the other. Otherwise it is one.
+pub type Mosaic { columns: Size, rows: Size, support: ColorSupport, spots: List<Spot> }
+
+const cluster_radius = 29
+const trail_radius = 13
+
+pub fn Mosaic.new(columns: Size, rows: Size, support: ColorSupport) -> Mosaic {
+  tile_rows = if palette.has_rich_color(support) { rows * 2 } else { rows }
+  var spots = List<Spot>()
+  for row in 0..tile_rows {
+    for column in 0..columns {
+      point = middle_of(column, row, columns, tile_rows)
+      right = middle_of(min(column + 1, columns - 1), row, columns, tile_rows)
+      below = middle_of(column, min(row + 1, tile_rows - 1), columns, tile_rows)
+      spots.push(Spot { point, tile: fixed_tile(point, right, below), grain: noise(column, row) })
+    }
+  }
+
+  Mosaic { columns, rows, support, spots }
+}
+
+fn middle_of(column: Int, row: Int, columns: Int, rows: Int) -> Point {
+  Point {
+    x: (2 * column + 1) * vowels.width / (2 * columns),
+    y: (2 * row + 1) * vowels.height / (2 * rows),
+  }
+}
+
+fn fixed_tile(point: Point, right: Point, below: Point) -> Tile {
+  part = profile.part_at(point)
+  if part != :hollow { return :face(part) }
+  home = vowels.home_at(point)
+  if vowels.home_at(right) == home and vowels.home_at(below) == home {
+    :ground(home)
+  } else {
+    :border
+  }
+}
+
+// Returns a number below 1,000 that looks random, but depends only on the two that are given.
+fn noise(a: Int, b: Int) -> Int {
+  mixed = (u64.wrap(a) *% 0x9e3779b97f4a7c15) ^ (u64.wrap(b) *% 0xc2b2ae3d27d4eb4f)
+  Int((((mixed ^ (mixed >> 29)) *% 0xbf58476d1ce4e5b9) >> 32) % 1000)
+}
+
+// All that moves, in one season.
+data Cluster { vowel: Vowel, place: Point, radius: Int, label: Text }
+
+data Scene {
+  season: Size,
+  clusters: List<Cluster>,
+  quarrels: List<(Cluster, Cluster)>,
+  footprints: List<(Vowel, Point)>,
+}
+
+fn Scene.new(story: History, season: Size) -> Scene {
+  now = story.seasons[season].speech
+  clusters = now.survivors().map(vowel => cluster_of(vowel, now))
+  var quarrels = List<(Cluster, Cluster)>(), footprints = List<(Vowel, Point)>()
+  for at, cluster in clusters {
+    for other in clusters[..at] {
+      if pace.nearly_collide(now, cluster.vowel, other.vowel) { quarrels.push((cluster, other)) }
+    }
+
+    for past in max(season - 24, 0)..season by 2 {
+      footprints.push((cluster.vowel, story.seasons[past].speech.place(cluster.vowel)))
+    }
+  }
+
+  Scene { season, clusters, quarrels, footprints }
+}
+
+// A cluster grows with each vowel that it swallows, and carries their names.
+fn cluster_of(vowel: Vowel, now: Speech) -> Cluster {
+  swallowed = Vowel.all.filter(other => other != vowel and now.are_merged(vowel, other))
+  Cluster {
+    vowel,
+    place: now.place(vowel),
+    radius: cluster_radius + 6 * swallowed.size,
+    label: vowel.label + swallowed.map(other => "+{other.label}").join(""),
+  }
+}
+
+fn Scene.tile(self, spot: Spot) -> Tile {
+  for cluster in @clusters {
+    rim = 100 * vowels.squared_distance(spot.point, cluster.place)
+      / (cluster.radius * cluster.radius)
+    if rim <= 100 { return :cluster(cluster.vowel, rim) }
+  }
+
+  if spot.tile is :face(_) { return spot.tile }
+  for (a, b) in @quarrels {
+    between = Point { x: (a.place.x + b.place.x) / 2, y: (a.place.y + b.place.y) / 2 }
+    if vowels.squared_distance(spot.point, between) < 50 * 50 {
+      match noise(spot.grain, @season) % 5 {
+        0 | 1 => return :spark(a.vowel)
+        2 | 3 => return :spark(b.vowel)
+        else => {}
+      }
+    }
+  }
+
+  for (vowel, place) in @footprints {
+    if vowels.squared_distance(spot.point, place) < trail_radius * trail_radius {
+      return :trail(vowel)
+    }
+  }
+
+  spot.tile
+}
+
+// Each part has a stone, and a character and a color for a terminal that can't show the stone.
+table material(part: Part) -> (Rgb, Str, tui.Color) {
+  :sky     => (rgb(0x0e2078), " ", :usual)
+  :skin    => (rgb(0xe6ac70), ":", :usual)
+  :nostril => (rgb(0x6a2414), "o", :usual)
+  :lip     => (rgb(0xd4242c), "%", :red)
+  :tooth   => (rgb(0xf2e8d0), "H", :white)
+  :palate  => (rgb(0x8c1c24), "=", :red)
+  :tongue  => (rgb(0xd8687a), "~", :red)
+  :hollow  => (rgb(0x0e0a14), " ", :usual)
+}
+
+// The tiles are laid in curved courses around the mouth, light and dark by turns.
+fn is_in_dark_course(point: Point) -> Bool {
+  vowels.distance(point, Point { x: 350, y: 220 }) / 20 % 2 == 0
+}
+
+fn Scene.stone(self, spot: Spot) -> Rgb {
+  (dark, white) = (material(:hollow).0, rgb(0xffffff))
+  shade = spot.grain % 20
+  match @tile(spot) {
+    :face(:sky) if spot.grain < 22 => palette.gold  // A star.
+    :face(part) if part is :skin | :sky and is_in_dark_course(spot.point) =>
+      material(part).0.mix(dark, 16 + shade)
+    :face(part) => material(part).0.mix(dark, shade)
+    :ground(home) => dark.mix(palette.of(home), 10 + shade / 2)
+    :border => dark.mix(palette.gold, 26 + shade)
+    :trail(vowel) => dark.mix(palette.of(vowel), 30 + shade)
+    :spark(vowel) => match noise(@season, spot.grain) % 4 {
+      0 => palette.of(vowel).mix(white, 75)
+      else => dark.mix(palette.of(vowel), 35 + shade)
+    }
+    :cluster(vowel, rim) =>
+      palette.of(vowel).mix(dark, rim / 6).mix(white, noise(spot.grain, @season / 6) % 22)
+  }
+}
+
+fn Scene.character(self, spot: Spot, support: ColorSupport) -> (Str, tui.Style) {
+  match @tile(spot) {
+    :face(part) => (material(part).1, tui.Style { color: material(part).2, dim: true })
+    :ground(_) => (" ", tui.Style {})
+    :border => (".", tui.Style { dim: true })
+    :trail(vowel) => (",", tui.Style { color: palette.color_of(vowel, support) })
+    :spark(vowel) => (
+      ["*", "+", "x"][noise(@season, spot.grain) % 3],
+      tui.Style { color: palette.color_of(vowel, support) },
+    )
+    :cluster(vowel, _) => ("@", tui.Style { color: palette.color_of(vowel, support), bold: true })
+  }
+}
+
+pub fn Mosaic.draw(self, story: History, season: Size) -> tui.Frame {
+  scene = Scene.new(story, season)
+  var frame = tui.Frame.new((@columns, @rows))
+  for row in 0..@rows {
+    for column in 0..@columns {
+      if palette.has_rich_color(@support) {
+        upper = scene.stone(@spots[2 * row * @columns + column])
+        lower = scene.stone(@spots[(2 * row + 1) * @columns + column])
+        frame.put(column, row, "▀", tui.Style { color: upper.color(), background: lower.color() })
+      } else {
+        (character, style) = scene.character(@spots[row * @columns + column], @support)
+        frame.put(column, row, character, style)
+      }
+    }
+  }
+
+  @add_labels(edit frame, scene)
+  frame
+}
+
+// Names each cluster, and each old home whose hearth isn't hidden by one.
+fn Mosaic.add_labels(self, edit frame: tui.Frame, scene: Scene) {
+  (dark, is_rich) = (material(:hollow).0, palette.has_rich_color(@support))
+  for home in Vowel.all {
+    if scene.clusters.any(
+      cluster => vowels.distance(cluster.place, home.hearth) < cluster.radius + 16
+    ) {
+      continue
+    }
+
+    style = tui.Style {
+      color: dark.mix(palette.of(home), 60).color(),
+      background: dark.mix(palette.of(home), 12).color(),
+    }
+
+    @put_label(
+      edit frame,
+      home.hearth,
+      home.label.lower_ascii(),
+      if is_rich { style } else { tui.Style { dim: true } },
+    )
+  }
+
+  for cluster in scene.clusters {
+    color = palette.color_of(cluster.vowel, @support)
+    style = if is_rich {
+      tui.Style { color: dark.color(), background: color, bold: true }
+    } else {
+      tui.Style { color, reverse: true, bold: true }
+    }
+
+    @put_label(edit frame, cluster.place, cluster.label, style)
+  }
+}
+
+fn Mosaic.put_label(self, edit frame: tui.Frame, at: Point, text: Str, style: tui.Style) {
+  column = (2 * at.x * @columns / vowels.width - text.size + 1) / 2
+  frame.put(column, at.y * @rows / vowels.height, text, style)
+}
