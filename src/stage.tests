@@ -1,0 +1,68 @@
+import colors { ColorSupport }
+import ./archive
+import ./vowels { Vowel }
+
+fn screen(seed: u64, season: Size, sheet: Sheet) -> tui.Frame {
+  story = History.invent(seed)
+  Stage.new(sheet).draw(story, chronicle.entries(story), season, "q quits")
+}
+
+const usual = Sheet { columns: 80, rows: 24, support: :true_color }
+
+test "the first screen says why the warning was left" {
+  lines = screen(0, 0, usual).text().lines().map(line => Text(line.trim()))
+  expect lines[0] == "THE THREE HUNDRED YEAR WARNING  an invented history, seed 0"
+  expect lines[20].starts_with("Year   0 ─") and lines[20].ends_with("q quits")
+  expect lines[22] == "Old Maud leaves three words to be handed down: MIND THE BOAT."
+}
+
+test "a near collision is announced, along with the word that it changed" {
+  lines = screen(0, 30, usual).text().lines().map(line => Text(line.trim()))
+  expect lines[20].contains("time slows")
+  expect lines[21..23] == ["OH crowds OO. One of them must give.", "BOAT wavers into BOOT."]
+}
+
+test "each word on the screen is spelled for its home, in the color of its cluster" (
+  seed: u64,
+  at: u16,
+) {
+  (story, season) = (History.invent(seed), Int(at) % 1201)
+  rows = screen(seed, season, Sheet { ..usual, rows: 21 }).runs()
+  now = story.seasons[season].speech
+  shown = rows[16].filter(run => run.style.bold)
+  expect shown.size == 2
+  for index, word in [story.warning.verb, story.warning.noun] {
+    place = now.place(word.vowel)
+    home = Vowel.all.min_by(vowel => vowels.squared_distance(place, vowel.hearth))
+      else panic("no vowels")
+    expect shown[index].text == word.readings[Int(home)].spelling
+    expect shown[index].style.color == palette.of(now.voice(word.vowel)).color()
+
+    // Its cluster's name is printed on that color, unless another's name is in the way.
+    is_crowded = Vowel.all.any(other => pace.nearly_collide(now, word.vowel, other))
+    expect is_crowded or rows[1..16].any(row => row.any(run => {
+      run.style.background == shown[index].style.color and run.text.split('+').has(word.vowel.label)
+    }))
+  }
+}
+
+test "every warning fits in 80 columns of large letters, wherever it lands" {
+  warning = each(archive.all)
+  for verb in warning.verb.readings {
+    for noun in warning.noun.readings {
+      rows = lettering.enlarge([tui.Run { text: "{verb.spelling} THE {noun.spelling}" }], 1)
+      expect tui.row_width(rows[0]) <= 80
+    }
+  }
+
+  expect warning.danger.size <= 80
+}
+
+test "a screen of any size can be drawn, and is labeled if the label fits" (
+  columns: u8,
+  rows: u8,
+  support: ColorSupport,
+) {
+  frame = screen(7, 600, Sheet { columns, rows: rows / 4, support })
+  expect columns < 27 or rows / 4 < 2 or frame.text().contains("an invented history, seed 7")
+}
