@@ -1,13 +1,11 @@
 import cli
 import io
-import terminal
-import ./chronicle
-import ./history { History }
-import ./scroll { Sheet }
+import ./show
 
 // Hands a warning down for three hundred years, while the vowels shift under it.
 data Options {
-  seed: u64?,  // which invented history to tell (otherwise one is picked at random)
+  seed: u64?,    // which invented history to tell (otherwise one is picked at random)
+  scroll: Bool,  // only add lines, and never redraw the screen
 }
 
 Options is cli.Cli { seed as "SEED" }
@@ -15,21 +13,10 @@ Options is cli.Cli { seed as "SEED" }
 // A seed that is picked for you is short, so that it is easy to type again.
 const random_seeds = 10_000
 
-fn tell(story: History, sheet: Sheet) {
-  io.write_stdout(scroll.opening(story, sheet))
-  entries = chronicle.entries(story)
-  for season in 0..=history.last_season {
-    io.write_stdout(scroll.season(story, entries, season, sheet))
-  }
-
-  for line in chronicle.ending(story) { io.write_stdout(sheet.print(line, story.last_speech())) }
-}
-
 fn main() -> u8 {
   options = cli.read<Options>("warning") catch e { return cli.report(e) }
   seed = options.seed else u64(Random.below(random_seeds))
-  sheet = Sheet { columns: 80, rows: 24, support: terminal.palette(:output) }
-  tell(History.invent(seed), sheet) catch e {
+  show.run(seed, options.scroll) catch e {
     return if e.reason is :closed { 141 } else { io.report(1, "warning: {e}") }
   }
 

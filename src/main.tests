@@ -1,5 +1,7 @@
 // These tests run the real main on a simulated machine.
-import server/scenarios { run_command, start_command }
+import tasks
+import extra/tui
+import server/scenarios { HostProcess, run_command, start_command }
 
 fn with_tool(scene: fn()) { scenarios.run(main, autostart: false, scene) }
 
@@ -40,5 +42,118 @@ test "a reader that goes away ends the program quietly" with scenarios {
     process = start_command("0")
     process.close_output()
     expect process.wait_for_exit(1m) == 141 and process.stderr() == ""
+  })
+}
+
+fn screen(process: HostProcess, columns: tui.Dimension = 80, rows: tui.Dimension = 24) -> Text {
+  var pane = tui.Pane.new(columns, rows, 0)
+  _ = pane.push(process.terminal_output().replace("\n", "\r\n").bytes)
+  pane.frame(0).text()
+}
+
+fn watch_for(time: Duration) { _ = tasks.sleep(time) }
+
+test "on a terminal the years tick in place, and slow down at a near collision" with scenarios {
+  with_tool(() => {
+    process = start_command("0", has_terminal: true)
+    watch_for(5s)
+    expect screen(process).starts_with("          THE THREE HUNDRED YEAR WARNING")
+    expect screen(process).contains("Year   0") and screen(process).contains("Old Maud leaves")
+
+    // Four years pass in the next 0.8 s, and then OH closes on OO and three take 2 s.
+    watch_for(1780ms)
+    expect screen(process).contains("Year   4") and not screen(process).contains("time slows")
+    watch_for(2s)
+    expect screen(process).contains("Year   7") and screen(process).contains("time slows")
+    expect screen(process).count("OH crowds OO") == 1
+    process.signal(:kill)
+  })
+}
+
+test "the picture follows the size of the window" with scenarios {
+  with_tool(() => {
+    process = start_command("0", has_terminal: true)
+    watch_for(6500ms)
+    process.resize(120, 40)
+    watch_for(200ms)
+    lines = screen(process, 120, 40).lines().map(line => Text(line))
+    expect lines[1].size == 120 and lines[36].contains("Year ")
+    process.signal(:kill)
+  })
+}
+
+test "with --scroll, or on a dumb terminal, the cursor is never moved" with scenarios {
+  arguments = each("0 --scroll", "TERM=dumb 0")
+  with_tool(() => {
+    process = start_command(arguments, has_terminal: true)
+    watch_for(10s)
+    expect process.terminal_output().contains("wavers into")
+    expect not process.terminal_output().contains("Year  50")
+    expect not process.terminal_output().contains("\u{1b}[H")
+    process.signal(:kill)
+  })
+}
+
+fn seeds_told(output: Str) -> List<Text> {
+  output.lines().filter_map(line => {
+    Text(try line.strip_prefix("THE THREE HUNDRED YEAR WARNING  an invented history, seed "))
+  })
+}
+
+test "piped lines each choose the next history, once the last has ended" with scenarios {
+  with_tool(() => {
+    told = run_command("5", input: "\nboat\n42\nagain\nq\n7\n")
+    expect told.exit_code == 0 and seeds_told(told.stdout) == ["5", "6", "42", "42"]
+    expect told.stdout.count("Solemnly, she ") == 4
+    expect told.stdout.count("or q to quit.") == 5
+
+    wrapped = run_command("18446744073709551615", input: "\n")
+    expect seeds_told(wrapped.stdout) == ["18446744073709551615", "0"]
+  })
+}
+
+fn type_line(process: HostProcess, line: Str) {
+  process.type_text("{line}\r")
+  watch_for(100ms)
+}
+
+test "Enter pauses and resumes, e goes to the end, and q quits" with scenarios {
+  with_tool(() => {
+    process = start_command("0", has_terminal: true)
+    watch_for(6300ms)
+    type_line(process, "")
+    watch_for(1m)
+    expect screen(process).contains("Year   1") and screen(process).contains("Paused.")
+
+    type_line(process, "")
+    watch_for(300ms)
+    expect screen(process).contains("Year   3") and not screen(process).contains("Paused.")
+
+    type_line(process, "e")
+    expect screen(process).contains("Year 300") and screen(process).contains("Solemnly, she ")
+    expect process.exit_code() is none
+
+    type_line(process, "12")
+    expect screen(process).contains("seed 12") and screen(process).contains("Year   0")
+    type_line(process, "q")
+    expect process.exit_code() == 0
+  })
+}
+
+test "a history plays to its end after the input has closed" with scenarios {
+  with_tool(() => {
+    process = start_command("0 --scroll", has_terminal: true)
+    process.close_input()
+    watch_for(1m)
+    expect process.exit_code() is none
+    expect process.wait_for_exit(2m) == 0 and process.terminal_output().contains("Solemnly, she ")
+  })
+}
+
+test "with only the output in a pipe, it tells one history and asks nothing" with scenarios {
+  with_tool(() => {
+    process = start_command("0", has_piped_output: true, has_terminal: true)
+    expect process.wait_for_exit(1s) == 0
+    expect process.stdout().ends_with("This was an invented history, seed 0.\n")
   })
 }

@@ -1,0 +1,52 @@
+// Animates a terminal by printing whole lines over the last ones. It changes none of the
+// terminal's modes for longer than one write, so there is nothing to restore after Ctrl-C.
+import extra/tui
+import ./chronicle { Entry }
+import ./history { History }
+import ./scroll { Sheet }
+import ./stage { Stage }
+
+const go_to_top = "\u{1b}[H"
+const erase_line = "\u{1b}[2K"
+const save_cursor = "\u{1b}7"
+const restore_cursor = "\u{1b}8"
+const hide_cursor = "\u{1b}[?25l"
+const show_cursor = "\u{1b}[?25h"
+
+// `shown` has the lines that are known to be on the screen.
+pub type Projector { stage: Stage, shown: List<Text> = [] }
+
+pub fn Projector.new(sheet: Sheet) -> Projector { Projector { stage: Stage.new(sheet) } }
+
+// Returns enough line breaks to move what was on the screen safely into the scrollback.
+pub fn make_room(sheet: Sheet) -> Text { "\n".repeat(max(sheet.rows - 1, 0)) }
+
+// Call this when something else has been printed, such as a line that the viewer typed.
+pub fn Projector.forget_screen(edit self) { @shown.clear() }
+
+// Returns what to print to show this season. The cursor ends up on the last row.
+pub fn Projector.show(
+  edit self,
+  story: History,
+  entries: [Entry],
+  season: Size,
+  hint: Str,
+  sheet: Sheet,
+) -> Text {
+  if sheet != @stage.sheet { self = Projector.new(sheet) }
+  rows = @stage.draw(story, entries, season, hint).runs()
+  lines = rows.map(
+    row => tui.format_runs(row, sheet.support) + " ".repeat(sheet.columns - tui.row_width(row))
+  )
+
+  var printed = ""
+  for row, line in lines {
+    if @shown.get(row) != line { printed.add(line) }
+    printed.add("\n")
+  }
+
+  // Except in a fresh start, the cursor goes back to the end of whatever is being typed.
+  (before, after) = if @shown.is_empty() { ("", erase_line) } else { (save_cursor, restore_cursor) }
+  @shown = lines
+  "{hide_cursor}{before}{go_to_top}{printed}{after}{show_cursor}"
+}

@@ -1,0 +1,134 @@
+// Tells histories in real time on a terminal, or all at once anywhere else.
+import io
+import terminal
+import ./chronicle { Entry }
+import ./history { History }
+import ./pace
+import ./projector { Projector }
+import ./scroll { Sheet }
+import ./viewer { Command, Viewer }
+
+const time_to_read_opening = 6s
+const time_to_read_line = 2500ms
+const usual_columns = 80
+const usual_rows = 24
+
+const playing_hint = "Enter pauses, e ends, q quits"
+const paused_hint = "Paused. Press Enter to go on."
+const question = "Enter for another history, a number for that seed, a for again, or q to quit."
+
+// What the viewer wants instead of this history, or after it.
+type Choice = history(seed: u64) | quit
+
+// A film redraws the screen, and a scroll only adds lines.
+type Medium = film(Projector) | scroll
+
+type Show { viewer: Viewer, is_film: Bool }
+
+// One telling of a history. Once it is hurried, it doesn't wait again.
+type Telling { story: History, entries: List<Entry>, medium: Medium, is_hurried: Bool }
+
+pub fn run(first_seed: u64, must_scroll: Bool) {
+  is_film = not must_scroll and terminal.palette(:output) != :plain
+  var show = Show { viewer: Viewer.new(), is_film }, choice = Choice.history(first_seed)
+  while choice is :history(seed) {
+    choice = show.tell(History.invent(seed)) else show.ask_what_next(seed)
+  }
+}
+
+// This asks every time, so that a film follows the window's size.
+fn Show.sheet(self) -> Sheet {
+  usual = Sheet { columns: usual_columns, rows: usual_rows, support: terminal.palette(:output) }
+  :ok(columns, rows) = Terminal.size(:output) else return usual
+  if not Terminal.is_terminal(:output) or columns < 1 or rows < 1 { return usual }
+  Sheet { ..usual, columns: if @is_film { columns } else { min(columns, usual_columns) }, rows }
+}
+
+// Returns none if the history was told to its end.
+fn Show.tell(edit self, story: History) -> Choice? {
+  var telling = Telling {
+    story,
+    entries: chronicle.entries(story),
+    medium: if @is_film { :film(Projector.new(@sheet())) } else { :scroll },
+    is_hurried: not Terminal.is_terminal(:output),
+  }
+
+  io.write_stdout(
+    if @is_film { projector.make_room(@sheet()) } else { scroll.opening(story, @sheet()) }
+  )
+  for season in 0..=history.last_season {
+    if @play_season(edit telling, season) is some(choice) { return choice }
+  }
+
+  for line in chronicle.ending(story) {
+    io.write_stdout(@sheet().print(line, story.last_speech()))
+    if telling.is_hurried { continue }
+    command = @viewer.listen_for(time_to_read_line) else continue
+    if choice_of(command, story.seed) is some(choice) { return choice }
+    telling.is_hurried = command == :end
+  }
+
+  none
+}
+
+fn Show.play_season(edit self, edit telling: Telling, season: Size) -> Choice? {
+  started = Clock.monotonic()
+  if telling.medium is :scroll {
+    news = scroll.season(telling.story, telling.entries, season, @sheet())
+    if not news.is_empty() { io.write_stdout(news) }
+  } else if not telling.is_hurried or season == history.last_season {
+    @project(edit telling, season, if season == history.last_season { "" } else { playing_hint })
+  }
+
+  if telling.is_hurried { return none }
+
+  // However long the drawing took, there is always a moment to look for a command.
+  time_left = max(time_on_screen(telling.story, season) - (Clock.monotonic() - started), 1ms)
+  var command = try @viewer.listen_for(time_left)
+  if command == :enter { command = try @pause(edit telling, season) }
+  if edit telling.medium is :film(film) { film.forget_screen() }
+  telling.is_hurried = command == :end
+  choice_of(command, telling.story.seed)
+}
+
+// Waits for the next line, and returns it.
+fn Show.pause(edit self, edit telling: Telling, season: Size) -> Command? {
+  match edit telling.medium {
+    :film(film) => film.forget_screen()
+    :scroll => io.write_stdout("{paused_hint}\n")
+  }
+
+  @project(edit telling, season, paused_hint)
+  @viewer.ask()
+}
+
+fn Show.project(self, edit telling: Telling, season: Size, hint: Str) {
+  if edit telling.medium is :film(film) {
+    shown_hint = if @viewer.can_interrupt() { hint } else { "" }
+    io.write_stdout(film.show(telling.story, telling.entries, season, shown_hint, @sheet()))
+  }
+}
+
+fn time_on_screen(story: History, season: Size) -> Duration {
+  if season == 0 { time_to_read_opening } else { pace.season_length(story.seasons[season].speech) }
+}
+
+fn choice_of(command: Command, current_seed: u64) -> Choice? {
+  match command {
+    :again => :history(current_seed)
+    :seed(seed) => :history(seed)
+    :quit => :quit
+    :enter | :end | :unknown => none
+  }
+}
+
+fn Show.ask_what_next(edit self, seed: u64) -> Choice {
+  // With the output in a file or a pager, nobody at the keyboard would see the question.
+  if Terminal.is_terminal(:input) and not Terminal.is_terminal(:output) { return :quit }
+  loop {
+    io.write_stdout("\n{question}\n")
+    command = @viewer.ask() else return :quit
+    if command == :enter { return :history(seed +% 1) }
+    if choice_of(command, seed) is some(choice) { return choice }
+  }
+}
