@@ -117,7 +117,7 @@ fn type_line(process: HostProcess, line: Str) {
   watch_for(100ms)
 }
 
-test "Enter pauses and resumes, e goes to the end, and q quits" with scenarios {
+test "Enter pauses and resumes, s skips to the end, and q quits" with scenarios {
   with_tool(() => {
     process = start_command("0", has_terminal: true)
     watch_for(6300ms)
@@ -129,7 +129,7 @@ test "Enter pauses and resumes, e goes to the end, and q quits" with scenarios {
     watch_for(300ms)
     expect screen(process).contains("Year   3") and not screen(process).contains("Paused.")
 
-    type_line(process, "e")
+    type_line(process, "s")
     expect screen(process).contains("Year 300") and screen(process).contains("Solemnly, she ")
     expect process.exit_code() is none
 

@@ -13,8 +13,8 @@ const time_to_read_line = 2500ms
 const usual_columns = 80
 const usual_rows = 24
 
-const playing_hint = "Enter pauses, e ends, q quits"
-const paused_hint = "Paused. Press Enter to go on."
+const playing_hint = "Enter pauses, s skips, q quits"
+const paused_hint = "Paused. Press Enter to resume."
 const question = "Enter for another history, a number for that seed, a for again, or q to quit."
 
 // What the viewer wants instead of this history, or after it.
@@ -65,7 +65,7 @@ fn Show.tell(edit self, story: History) -> Choice? {
     if telling.is_hurried { continue }
     command = @viewer.listen_for(time_to_read_line) else continue
     if choice_of(command, story.seed) is some(choice) { return choice }
-    telling.is_hurried = command == :end
+    telling.is_hurried = command == :skip
   }
 
   none
@@ -87,7 +87,7 @@ fn Show.play_season(edit self, edit telling: Telling, season: Size) -> Choice? {
   var command = try @viewer.listen_for(time_left)
   if command == :enter { command = try @pause(edit telling, season) }
   if edit telling.medium is :film(film) { film.forget_screen() }
-  telling.is_hurried = command == :end
+  telling.is_hurried = command == :skip
   choice_of(command, telling.story.seed)
 }
 
@@ -118,7 +118,7 @@ fn choice_of(command: Command, current_seed: u64) -> Choice? {
     :again => :history(current_seed)
     :seed(seed) => :history(seed)
     :quit => :quit
-    :enter | :end | :unknown => none
+    :enter | :skip | :unknown => none
   }
 }
 

@@ -4,7 +4,7 @@ import tasks
 
 pub type Command =
   | enter  // An empty line.
-  | end
+  | skip
   | again
   | seed(u64)
   | quit
@@ -14,7 +14,7 @@ fn parse(line: [u8]) -> Command {
   word = (line.utf8() else return :unknown).trim().lower_ascii()
   match word {
     "" => :enter
-    "e" | "end" => :end
+    "s" | "skip" => :skip
     "a" | "again" => :again
     "q" | "quit" => :quit
     else => if word.to_u64() is some(seed) { :seed(seed) } else { :unknown }
@@ -51,8 +51,8 @@ pub fn Viewer.listen_for(edit self, time: Duration) -> Command? {
 }
 
 test "a command is one word or a seed, in any case" {
-  expect ["", "  ", " Q ", "quit", "e", "END", "a", "again", "42"].map(line => parse(line))
-    == [:enter, :enter, :quit, :quit, :end, :end, :again, :again, :seed(42)]
+  expect ["", "  ", " Q ", "quit", "s", "SKIP", "a", "again", "42"].map(line => parse(line))
+    == [:enter, :enter, :quit, :quit, :skip, :skip, :again, :again, :seed(42)]
   expect ["boat", "-1", "4 2", "18446744073709551616"].all(line => parse(line) == :unknown)
   expect parse([0xff]) == :unknown
 }
