@@ -12,3 +12,7 @@ for seed in 0 1 2 3 4 5 6 7 18446744073709551615; do
 done
 
 "$PROGRAM" --help | grep -q usage
+
+# Each empty line asks for the next seed's history.
+yes '' | head -n 999 | "$PROGRAM" 0 > many
+test "$(grep -c '^Solemnly, she ' many)" = 1000

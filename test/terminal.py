@@ -1,0 +1,46 @@
+#!/usr/bin/env python3
+"""Plays the built program, $PROGRAM, on a real terminal that is larger than most."""
+import fcntl, os, pty, select, signal, struct, termios, time
+
+
+def start(*arguments):
+    pid, terminal = pty.fork()
+    if pid == 0:
+        fcntl.ioctl(0, termios.TIOCSWINSZ, struct.pack("HHHH", 120, 400, 0, 0))
+        settings = {"TERM": "xterm-256color", "COLORTERM": "truecolor"}
+        os.execve(os.environ["PROGRAM"], ["warning", *arguments], settings)
+    return pid, terminal
+
+
+def read_until(terminal, text):
+    recent, deadline = b"", time.monotonic() + 40
+    while text.encode() not in recent:
+        assert time.monotonic() < deadline, f"never saw {text!r}"
+        if select.select([terminal], [], [], 1)[0]:
+            recent = recent[-200:] + os.read(terminal, 1 << 16)
+
+
+def exit_code(pid, terminal):
+    try:
+        while os.read(terminal, 1 << 16):
+            pass
+    except OSError:  # The terminal has closed.
+        pass
+    return os.waitstatus_to_exitcode(os.waitpid(pid, 0)[1])
+
+
+pid, terminal = start("0")
+read_until(terminal, "an invented history, seed 0")
+read_until(terminal, "time slows")
+assert termios.tcgetattr(terminal)[3] & termios.ICANON, "it has to read whole lines"
+os.write(terminal, b"\n")
+read_until(terminal, "Paused.")
+os.write(terminal, b"s\n")
+read_until(terminal, "or q to quit.")
+os.write(terminal, b"q\n")
+assert exit_code(pid, terminal) == 0
+
+pid, terminal = start("1")
+read_until(terminal, "leaves three words")
+os.write(terminal, b"\x03")
+assert exit_code(pid, terminal) == -signal.SIGINT
