@@ -10,7 +10,7 @@ const shapes: List<Shape> = [
   shape(:tooth, "140,128 168,122 163,184 144,184"),
   shape(:tooth, "148,226 166,226 172,284 146,280"),
   shape(:nostril, "62,84 80,68 104,66 112,82 90,90"),
-  shape(:palate, "500,84 540,104 552,160 542,178 528,164 524,124"),  // The uvula.
+  shape(:palate, "490,76 552,104 552,160 542,178 528,164 524,124"),  // The uvula.
   shape(
     :tongue,
     "176,262 196,262 232,292 290,316 370,324 450,320 500,326 528,356 534,410 380,410 290,378 "

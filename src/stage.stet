@@ -10,7 +10,7 @@ import ./scroll { Sheet }
 import ./speech { Speech }
 
 const news_seasons = 48  // News stays up this long, unless there is more.
-const text_rows = 4      // The title, the years and two lines of news.
+const widest_news = 80
 
 // `scale` is the size of the warning's tiles, or none if there is only room for ordinary text.
 pub type Stage { pub readonly sheet: Sheet, scale: Size?, mosaic: Mosaic, mosaic_rows: Size }
@@ -19,7 +19,10 @@ pub type Stage { pub readonly sheet: Sheet, scale: Size?, mosaic: Mosaic, mosaic
 pub fn Stage.new(sheet: Sheet) -> Stage {
   scale = scale_for(sheet)
   warning_rows = if scale is some(size) { lettering.height(size) } else { 1 }
-  mosaic_rows = max(sheet.rows - 1 - text_rows - warning_rows, 0)
+  news_rows = if sheet.columns >= widest_news { 2 } else { 4 }
+
+  // The other three are for the title, the years and typing.
+  mosaic_rows = max(sheet.rows - warning_rows - news_rows - 3, 0)
   Stage { sheet, scale, mosaic: Mosaic.new(sheet.columns, mosaic_rows, sheet.support), mosaic_rows }
 }
 
@@ -37,10 +40,10 @@ pub fn Stage.draw(self, story: History, entries: [Entry], season: Size, hint: St
 
   warning = @runs(chronicle.warning_line(story.warning, now), now)
   large = if @scale is some(scale) { lettering.enlarge(warning, scale) } else { [warning] }
-  below = [@years(story, season, hint)] + news(story, entries, season)
-  for at, row in large + below.map(line => @runs(line, now)) {
-    @put_centered(edit frame, 1 + @mosaic_rows + at, row)
-  }
+  years = @runs(@years(story, season, hint), now)
+  wrapped =
+    news(story, entries, season).flat_map(line => tui.wrap(@runs(line, now), @sheet.columns))
+  for at, row in large + [years] + wrapped { @put_centered(edit frame, 1 + @mosaic_rows + at, row) }
 
   frame
 }

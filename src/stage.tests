@@ -16,6 +16,13 @@ test "the first screen says why the warning was left" {
   expect lines[22] == "Old Maud leaves three words to be handed down: MIND THE BOAT."
 }
 
+test "on a narrow screen the news is wrapped, and not cut off" {
+  shown = screen(0, 0, Sheet { ..usual, columns: 44 }).text().words().list().join(" ")
+  expect shown.ends_with(
+    "for 300 years. Old Maud leaves three words to be handed down: MIND THE BOAT."
+  )
+}
+
 test "a near collision is announced, along with the word that it changed" {
   lines = screen(0, 30, usual).text().lines().map(line => Text(line.trim()))
   expect lines[20].contains("time slows")
