@@ -1,5 +1,4 @@
 // How people speak at one moment: where each vowel is made, and which vowels have merged.
-import arrays
 import ./vowels { Point, Vowel }
 
 // A *voice* is a cluster in the mouth. At first each vowel has its own. A swallowed vowel takes
@@ -22,7 +21,9 @@ pub fn Speech.first() -> Speech {
   }
 
   voices: [Vowel; 6] = [:ee, :ay, :eye, :aw, :oh, :oo]
-  Speech { voices, places: arrays.map(voices, vowel => vowel.hearth) }
+  var places = [Vowel.ee.hearth; 6]
+  for at, vowel in voices { places[at] = vowel.hearth }
+  Speech { voices, places }
 }
 
 pub fn Speech.voice(self, vowel: Vowel) -> Vowel { @voices[Int(vowel)] }
@@ -58,7 +59,9 @@ pub fn Speech.swallow(edit self, eater: Vowel, prey: Vowel) {
   }
 
   (kept, lost) = (@voice(eater), @voice(prey))
-  @voices = arrays.map(@voices, voice => if voice == lost { kept } else { voice })
+  for edit voice in @voices {
+    if voice == lost { voice = kept }
+  }
 }
 
 test "a swallowed vowel goes wherever its eater goes, even into a third" {
