@@ -16,3 +16,21 @@
 4. Time slows at each near collision, and only then.
 5. The descendant never receives the warning that was sent, and acts on the words that did arrive.
 6. A seed always tells the same history, and every history is labeled as invented.
+
+## Other rules that a user would notice
+- There are six vowels, all long. THE never changes, and wears no vowel's color.
+- A vowel that comes back to its own old home gets its word's first spelling back.
+- A vowel that only passes through a home changes its word for as long as it is there.
+- The large warning shows every waver at a border, but the news reports the crossing only once.
+- The seed also picks the warning, one of eight in turn. A seed is any whole number from 0 to
+  2^64 - 1, and the one after the last is 0. A random one is below 10,000.
+- Every history has at least four flights and one or two mergers. Each word goes through at least
+  three spellings, though one of them may end as it began.
+- Year 0 stays up for six seconds, so that the opening can be read.
+- A line that isn't a command is ignored, except that it ends a pause. While the ending is being
+  told, Enter brings its next line.
+- Piped input never interrupts a history: its lines are read as each one ends. The program quits
+  when it has no more.
+- If only the output is redirected, the program tells one history and asks nothing.
+- Where lines are only added, the mouth is drawn at the start, at the end, and whenever the vowel of
+  one of the words crowds another.
