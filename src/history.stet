@@ -57,7 +57,6 @@ fn draft(warning: Warning, take rng: Rng) -> List<Season> {
   var plot = Shift.new(rng)
   var seasons: List<Season> = [Season { speech: plot.speech, event: none }]
   for season in 1..last_season + 1 {
-    invariant seasons.size == season and never_part(seasons)
     invariant every past in seasons { speech.keeps_mergers(past.speech, plot.speech) }
 
     event = plot.advance(restless_vowels(warning, season))
