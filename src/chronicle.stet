@@ -31,8 +31,14 @@ pub fn text_of(line: [Span]) -> Text { line.map(span => span.text).join("") }
 
 fn named(vowel: Vowel) -> Span { Span { text: vowel.label, ink: :vowel(vowel) } }
 
+// The span is the word as it is heard now, in its vowel's ink.
+spec fn says(span: Span, word: Word, now: Speech) -> Bool {
+  span.text == word.readings[Int(now.home(word.vowel))].spelling
+    and span.ink == :vowel(now.voice(word.vowel))
+}
+
 fn spoken(word: Word, now: Speech) -> Span {
-  claim result.text == word.heard(now).spelling and result.ink == :vowel(now.voice(word.vowel))
+  claim says(result, word, now)
 
   heard = word.heard(now)
   Span { text: heard.spelling, ink: :vowel(heard.wears) }
@@ -40,6 +46,9 @@ fn spoken(word: Word, now: Speech) -> Span {
 
 // Returns the warning as its first speaker would hear it now.
 pub fn warning_line(warning: Warning, now: Speech) -> Line {
+  claim result.size == 3 and result[1].text == " THE " and result[1].ink == :plain
+  claim says(result[0], warning.verb, now) and says(result[2], warning.noun, now)
+
   [spoken(warning.verb, now), plain(" THE "), spoken(warning.noun, now)]
 }
 

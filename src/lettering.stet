@@ -35,6 +35,11 @@ pub fn height(scale: Size) -> Int { (tiles_high + 1) * scale / 2 }
 
 // Returns the text in large letters, as rows of the terminal. Each tile is `scale` columns wide.
 pub fn enlarge(text: [tui.Run], scale: Size) -> List<List<tui.Run>> {
+  // Each word keeps its own color.
+  claim every row in result {
+    row.size == text.size and every at in 0..text.size { row[at].style == text[at].style }
+  }
+
   List.filled_by(height(scale), row => text.map(run => {
     (upper, lower) = (strip(run.text, 2 * row / scale), strip(run.text, (2 * row + 1) / scale))
     blocks = List.filled_by(upper.size, at => block(upper[at], lower[at]).repeat(scale))

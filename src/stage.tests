@@ -1,5 +1,6 @@
 import colors { ColorSupport }
 import ./archive
+import ./onlooker
 import ./vowels { Vowel }
 
 fn screen(seed: u64, season: Size, sheet: Sheet) -> tui.Frame {
@@ -50,6 +51,42 @@ test "each word on the screen is spelled for its home, in the color of its clust
     expect is_crowded or rows[1..16].any(row => row.any(run => {
       run.style.background == shown[index].style.color and run.text.split('+').has(word.vowel.label)
     }))
+  }
+}
+
+// The warning on the screen has to be spelled for its vowels' homes, and wear their colors.
+fn expect_warning(stage: Stage, scale: Size?, story: History, season: Size) {
+  frame = stage.draw(story, [Entry { season: 0, topic: :words, line: [] }], season, "")
+  expect onlooker.read_warning(frame, scale)
+    == onlooker.warning_to_see(story.warning, story.seasons[season].speech, stage.sheet.support)
+}
+
+test "the large warning changes in the very season of each crossing and each merger" {
+  (story, stage) = (History.invent(u64(each(0..8))), Stage.new(Sheet { ..usual, support: :ansi16 }))
+  for season in onlooker.turning_points(story) { expect_warning(stage, 1, story, season) }
+}
+
+test "the warning is as large as the screen allows, and right at every size" {
+  (columns, rows, scale): (Size, Size, Size?) =
+    each((79, 24, none), (80, 21, none), (80, 22, 1), (159, 48, 1), (160, 47, 1), (160, 48, 2))
+  stage = Stage.new(Sheet { columns, rows, support: each(ColorSupport.ansi16, :true_color) })
+  story = History.invent(0)
+  for season in [0, 30, history.last_season] { expect_warning(stage, scale, story, season) }
+}
+
+test "every spelling can be read in large letters, each word in its own color" {
+  (warning, scale) = (each(archive.all), each(1, 2))
+  for home in Vowel.all {
+    words: List<onlooker.Seen> = [
+      onlooker.Seen { text: warning.verb.readings[Int(home)].spelling, color: :red },
+      onlooker.Seen { text: warning.noun.readings[Int(home)].spelling, color: :blue },
+    ]
+
+    runs =
+      words.map(word => tui.Run { text: "{word.text} ", style: tui.Style { color: word.color } })
+    var frame = tui.Frame.new((80 * scale, 3 * scale))
+    for at, row in lettering.enlarge(runs, scale) { frame.put_row(0, at, row) }
+    expect onlooker.read_large_words(onlooker.cells(frame), scale) == words
   }
 }
 
