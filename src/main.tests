@@ -2,6 +2,9 @@
 import tasks
 import extra/tui
 import server/scenarios { HostProcess, run_command, start_command }
+import ./chronicle
+import ./history { History }
+import ./onlooker
 
 fn with_tool(scene: fn()) { scenarios.run(main, autostart: false, scene) }
 
@@ -15,6 +18,21 @@ test "a pipe gets the whole story in plain lines, labeled as invented" with scen
     expect told.stdout.lines().all(line => line.is_ascii() and line.size <= 80)
     expect not told.stdout.has(0x1b)
     expect run_command("0") == told
+  })
+}
+
+test "in a pipe, every line of news has its year and the warning as it is just then"
+    with scenarios {
+  seed = u64(each(0..3))
+  story = History.invent(seed)
+  expected = chronicle.entries(story).map(entry => {
+    words = onlooker.warning_to_see(story.warning, story.seasons[entry.season].speech, :plain)
+    "Year {entry.season / 4} {words.map(word => word.text).join(" ")}"
+  })
+
+  with_tool(() => {
+    news = run_command("{seed}").stdout.lines().filter(line => line.starts_with("Year "))
+    expect news.map(line => line.words().list()[..5].join(" ")) == expected
   })
 }
 
@@ -46,9 +64,7 @@ test "a reader that goes away ends the program quietly" with scenarios {
 }
 
 fn screen(process: HostProcess, columns: tui.Dimension = 80, rows: tui.Dimension = 24) -> Text {
-  var pane = tui.Pane.new(columns, rows, 0)
-  _ = pane.push(process.terminal_output().replace("\n", "\r\n").bytes)
-  pane.frame(0).text()
+  onlooker.terminal_after(process.terminal_output(), columns, rows).text()
 }
 
 fn watch_for(time: Duration) { _ = tasks.sleep(time) }

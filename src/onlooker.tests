@@ -132,3 +132,10 @@ pub fn read_warning(frame: tui.Frame, scale: Size?) -> List<Seen> {
   size = scale else return read_words(rows[years - 1])
   read_large_words(rows[years - 3 * size..years], size)
 }
+
+// Returns what a terminal of this size shows once the text has been printed on it.
+pub fn terminal_after(printed: Str, columns: tui.Dimension, rows: tui.Dimension) -> tui.Frame {
+  var pane = tui.Pane.new(columns, rows, 0)
+  _ = pane.push(printed.replace("\n", "\r\n").bytes)
+  pane.frame(0)
+}
