@@ -49,6 +49,11 @@ fn middle_of(column: Int, row: Int, columns: Int, rows: Int) -> Point {
 }
 
 fn fixed_tile(point: Point, right: Point, below: Point) -> Tile {
+  // Inside the mouth, a tile is a seam exactly if either of those neighbors is in another home.
+  spec is_at_border = [right, below].any(next => vowels.home_at(next) != vowels.home_at(point))
+  claim (result is :border) == (profile.part_at(point) == :hollow and is_at_border)
+  claim if result is :ground(home) { home == vowels.home_at(point) }
+
   part = profile.part_at(point)
   if part != :hollow { return :face(part) }
   home = vowels.home_at(point)
@@ -76,6 +81,18 @@ data Scene {
 }
 
 fn Scene.new(story: History, season: Size) -> Scene {
+  // Every vowel has a cluster in its color at the place where it is made, and there are no others.
+  spec speech = story.seasons[season].speech
+  claim every vowel: Vowel {
+    any cluster in result.clusters {
+      cluster.vowel == speech.voice(vowel) and cluster.place == speech.place(vowel)
+    }
+  }
+
+  claim every cluster in result.clusters {
+    cluster.vowel == speech.voice(cluster.vowel) and cluster.place == speech.place(cluster.vowel)
+  }
+
   now = story.seasons[season].speech
   clusters = now.survivors().map(vowel => cluster_of(vowel, now))
   var quarrels = List<(Cluster, Cluster)>(), footprints = List<(Vowel, Point)>()
@@ -94,6 +111,8 @@ fn Scene.new(story: History, season: Size) -> Scene {
 
 // A cluster grows with each vowel that it swallows, and carries their names.
 fn cluster_of(vowel: Vowel, now: Speech) -> Cluster {
+  claim result.vowel == vowel and result.place == now.place(vowel)
+
   swallowed = Vowel.all.filter(other => other != vowel and now.are_merged(vowel, other))
   Cluster {
     vowel,
@@ -103,7 +122,14 @@ fn cluster_of(vowel: Vowel, now: Speech) -> Cluster {
   }
 }
 
+spec fn Cluster.reaches(self, point: Point) -> Bool {
+  vowels.squared_distance(point, @place) <= @radius * @radius
+}
+
 fn Scene.tile(self, spot: Spot) -> Tile {
+  // Nothing hides a cluster except another one.
+  claim if @clusters.any(cluster => cluster.reaches(spot.point)) { result is :cluster(_, _) }
+
   for cluster in @clusters {
     rim = 100 * vowels.squared_distance(spot.point, cluster.place)
       / (cluster.radius * cluster.radius)

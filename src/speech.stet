@@ -6,6 +6,8 @@ import ./vowels { Point, Vowel }
 pub type Speech { voices: [Vowel; 6], places: [Point; 6] }
   // Vowels that merge never part again.
   claim every method { keeps_mergers(old self, self) }
+  // Each vowel's voice is that of a vowel that hasn't been swallowed, so it has a cluster.
+  claim every vowel: Vowel { @voices[Int(@voices[Int(vowel)])] == @voices[Int(vowel)] }
 
 pub spec fn keeps_mergers(before: Speech, after: Speech) -> Bool {
   every a: Vowel {
@@ -41,7 +43,11 @@ pub fn Speech.are_merged(self, a: Vowel, b: Vowel) -> Bool {
 }
 
 // Returns the vowels that haven't been swallowed.
-pub fn Speech.survivors(self) -> List<Vowel> { Vowel.all.filter(vowel => @voice(vowel) == vowel) }
+pub fn Speech.survivors(self) -> List<Vowel> {
+  claim every vowel: Vowel { result.has(vowel) == (@voice(vowel) == vowel) }
+
+  Vowel.all.filter(vowel => @voice(vowel) == vowel)
+}
 
 // Moves the vowel, along with any that it has merged with.
 pub fn Speech.move(edit self, vowel: Vowel, to: Point) {

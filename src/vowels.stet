@@ -19,6 +19,9 @@ pub table Vowel | label: Str | hearth: Point {
 }
 
 pub fn squared_distance(a: Point, b: Point) -> Int {
+  // The claims about homes, clusters and near collisions all measure with this.
+  claim result == (a.x - b.x).pow(2) + (a.y - b.y).pow(2)
+
   (a.x - b.x) * (a.x - b.x) + (a.y - b.y) * (a.y - b.y)
 }
 
