@@ -3,7 +3,7 @@ import colors { ColorSupport }
 import extra/tui
 import ./history { History }
 import ./pace
-import ./palette { Rgb, rgb }
+import ./palette { Percent, Rgb, rgb }
 import ./profile { Part }
 import ./speech { Speech }
 import ./vowels { Point, Vowel }
@@ -13,11 +13,13 @@ type Tile =
   | ground(home: Vowel)
   | border
   | trail(Vowel)
-  | spark(Vowel)              // One of the tiles that flicker between two vowels.
-  | cluster(Vowel, rim: Int)  // `rim` goes from 0 in the middle to 100 at the edge.
+  | spark(Vowel)                  // One of the tiles that flicker between two vowels.
+  | cluster(Vowel, rim: Percent)  // `rim` goes from 0 in the middle to 100 at the edge.
+
+type Noise = Int where 0 <= it < 1000
 
 // `grain` is a fixed random number, which makes each tile a slightly different shade.
-data Spot { point: Point, tile: Tile, grain: Int }
+data Spot { point: Point, tile: Tile, grain: Noise }
 
 // The part of the picture that never moves. With rich color, a character is two tiles, one above
 // the other. Otherwise it is one.
@@ -64,8 +66,8 @@ fn fixed_tile(point: Point, right: Point, below: Point) -> Tile {
   }
 }
 
-// Returns a number below 1,000 that looks random, but depends only on the two that are given.
-fn noise(a: Int, b: Int) -> Int {
+// Returns a number that looks random, but depends only on the two that are given.
+fn noise(a: Int, b: Int) -> Noise {
   mixed = (u64.wrap(a) *% 0x9e3779b97f4a7c15) ^ (u64.wrap(b) *% 0xc2b2ae3d27d4eb4f)
   Int((((mixed ^ (mixed >> 29)) *% 0xbf58476d1ce4e5b9) >> 32) % 1000)
 }
@@ -175,6 +177,14 @@ fn is_in_dark_course(point: Point) -> Bool {
 }
 
 fn Scene.stone(self, spot: Spot) -> Rgb {
+  // A cluster's tiles can't be taken for another vowel's.
+  claim if @tile(spot) is :cluster(vowel, _) { palette.looks_like(result, vowel) }
+
+  // The flickering tiles and the seams stand out from the ground.
+  claim if @tile(spot) is :ground(_) { palette.brightness(result) <= 65 }
+  claim if @tile(spot) is :border { palette.brightness(result) >= 66 }
+  claim if @tile(spot) is :spark(_) { palette.brightness(result) >= 85 }
+
   (dark, white) = (material(:hollow).0, rgb(0xffffff))
   shade = spot.grain % 20
   match @tile(spot) {

@@ -179,3 +179,96 @@ test "whenever a word changes, its cluster is seen to be on a seam" {
     }
   }
 }
+
+data Stone { column: Int, row: Int, point: Point, color: Rgb }
+
+// Returns the tiles inside the mouth that no name covers, as they are drawn in full color.
+fn stones(mosaic: Mosaic, story: History, season: Size) -> List<Stone> {
+  var all = List<Stone>()
+  for line_number, line in onlooker.cells(mosaic.draw(story, season)) {
+    for column, cell in line {
+      if cell.glyph != '▀' { continue }
+      for half, color in [cell.style.color, cell.style.background] {
+        :rgb(red, green, blue) = color else panic("it isn't in full color")
+        row = 2 * line_number + half
+        point = point_at(column, row, mosaic.columns, 2 * mosaic.rows)
+        all.push(Stone { column, row, point, color: Rgb { red, green, blue } })
+      }
+    }
+  }
+
+  all.filter(stone => profile.part_at(stone.point) == :hollow)
+}
+
+fn channels(color: Rgb) -> List<Int> { [Int(color.red), Int(color.green), Int(color.blue)] }
+
+fn lightest(color: Rgb) -> Int { max(color.red, max(color.green, color.blue)) }
+
+// Returns what is left of a color once its darkness and its paleness are taken away.
+fn hue(color: Rgb) -> List<Int> {
+  darkest = Int(min(color.red, min(color.green, color.blue)))
+  channels(color).map(channel => 100 * (channel - darkest) / max(lightest(color) - darkest, 1))
+}
+
+// Returns the vowel whose color this is a shade of, or none if it is more like gold.
+fn shade_of(color: Rgb) -> Vowel? {
+  vowel = Vowel.all.min_by(each => hue_gap(color, palette.of(each))) else panic("no vowels")
+  if hue_gap(color, palette.of(vowel)) < hue_gap(color, palette.gold) { vowel } else { none }
+}
+
+fn hue_gap(a: Rgb, b: Rgb) -> Int {
+  (first, second) = (hue(a), hue(b))
+  [0, 1, 2].sum(at => (first[at] - second[at]).abs())
+}
+
+fn clusters_over(point: Point, now: Speech, margin: Int) -> List<Vowel> {
+  now.survivors()
+    .filter(vowel => is_within(point, now.place(vowel), radius_of(vowel, now) + margin))
+}
+
+test "in full color, a cluster's tiles are bright, and in its own vowel's color" {
+  (story, mosaic) = (History.invent(u64(each(0..2))), Mosaic.new(80, 16, :true_color))
+  for season in 0..=history.last_season by 75 {
+    (now, drawn) = (story.seasons[season].speech, stones(mosaic, story, season))
+    var seen = Set<Vowel>()
+    for stone in drawn {
+      if clusters_over(stone.point, now, 0).is_empty() { continue }
+      vowel = shade_of(stone.color) else panic("a cluster has a gold tile")
+      expect clusters_over(stone.point, now, 1).has(vowel) and lightest(stone.color) >= 180
+      seen.add(vowel)
+    }
+
+    expect seen == Set.of(now.survivors())
+  }
+}
+
+test "in full color, the seams are gold and the ground between them is dark" {
+  story = History.invent(0)
+  for stone in stones(Mosaic.new(80, 16, :true_color), story, 0) {
+    if not clusters_over(stone.point, Speech.first(), 1).is_empty() { continue }
+    if is_before_a_border(stone.column, stone.row, 80, 32) {
+      expect shade_of(stone.color) is none and lightest(stone.color) > 65
+    } else {
+      expect lightest(stone.color) <= 65
+    }
+  }
+}
+
+test "in full color, the tiles between two crowded vowels flicker brightly in both their colors" {
+  (story, mosaic) = (History.invent(u64(each(0..3))), Mosaic.new(80, 16, :true_color))
+  for season, moment in story.seasons {
+    some(:crowds(intruder, tenant)) = moment.event else continue
+    (a, b) = (moment.speech.place(intruder), moment.speech.place(tenant))
+    middle = Point { x: (a.x + b.x) / 2, y: (a.y + b.y) / 2 }
+    between = stones(mosaic, story, season).filter(stone => {
+      is_within(stone.point, middle, 45) and clusters_over(stone.point, moment.speech, 1).is_empty()
+    })
+
+    lit = between.filter(stone => lightest(stone.color) >= 85)
+    expect lit.size > between.size / 2
+    expect [intruder, tenant].all(vowel => lit.any(stone => shade_of(stone.color) == vowel))
+
+    next = stones(mosaic, story, season + 1)
+    expect between.count(stone => next.has(stone)) < between.size / 2
+  }
+}

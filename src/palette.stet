@@ -43,6 +43,21 @@ table glass(vowel: Vowel) -> (Rgb, tui.Color) {
 
 pub fn of(vowel: Vowel) -> Rgb { glass(vowel).0 }
 
+// The color is nearer to this vowel's than to any other vowel's.
+pub spec fn looks_like(color: Rgb, vowel: Vowel) -> Bool {
+  every other: Vowel {
+    other == vowel or squared_gap(color, of(vowel)) < squared_gap(color, of(other))
+  }
+}
+
+spec fn squared_gap(a: Rgb, b: Rgb) -> Int {
+  (red, green, blue) =
+    (Int(a.red) - Int(b.red), Int(a.green) - Int(b.green), Int(a.blue) - Int(b.blue))
+  red * red + green * green + blue * blue
+}
+
+pub spec fn brightness(color: Rgb) -> Int { max(color.red, max(color.green, color.blue)) }
+
 pub fn has_rich_color(support: ColorSupport) -> Bool { support is :ansi256 | :true_color }
 
 pub fn color_of(vowel: Vowel, support: ColorSupport) -> tui.Color {
