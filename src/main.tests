@@ -1,7 +1,7 @@
 // These tests run the real main on a simulated machine.
 import tasks
 import extra/tui
-import server/scenarios { HostProcess, run_command, start_command }
+import server/scenarios { HostProcess, becomes_true, run_command, start_command }
 import ./chronicle
 import ./history { History }
 import ./onlooker
@@ -153,6 +153,48 @@ test "Enter pauses and resumes, s skips to the end, and q quits" with scenarios 
     expect screen(process).contains("seed 12") and screen(process).contains("Year   0")
     type_line(process, "q")
     expect process.exit_code() == 0
+  })
+}
+
+test "year 0 stays up for six seconds, even after a stray line or the end of the input"
+    with scenarios {
+  is_closed = each(false, true)
+  with_tool(() => {
+    process = start_command("0", has_terminal: true)
+    watch_for(1s)
+    first = screen(process)
+    if is_closed { process.close_input() } else { process.type_text("boat\r") }
+    watch_for(4900ms)
+    expect screen(process) == first
+    watch_for(400ms)
+    expect screen(process).contains("Year   1")
+    process.signal(:kill)
+  })
+}
+
+test "in the ending, Enter brings the next line, and a stray line doesn't" with scenarios {
+  with_tool(() => {
+    process = start_command("0 --scroll", has_terminal: true)
+    expect becomes_true(3m, () => process.terminal_output().contains("The message reaches"))
+    type_line(process, "boat")
+    expect not process.terminal_output().contains("Solemnly, she ")
+    type_line(process, "")
+    expect process.terminal_output().contains("Solemnly, she ")
+    type_line(process, "q")
+    expect process.exit_code() == 0 and not process.terminal_output().contains("had said")
+  })
+}
+
+test "a stray line ends a pause" with scenarios {
+  with_tool(() => {
+    process = start_command("0 --scroll", has_terminal: true)
+    type_line(process, "")
+    watch_for(1m)
+    expect process.terminal_output().ends_with("Paused. Press Enter to resume.\r\n")
+    type_line(process, "boat")
+    watch_for(1s)
+    expect process.terminal_output().contains("Year   1")
+    process.signal(:kill)
   })
 }
 

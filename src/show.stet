@@ -63,7 +63,7 @@ fn Show.tell(edit self, story: History) -> Choice? {
   for line in chronicle.ending(story) {
     io.write_stdout(@sheet().print(line, story.last_speech()))
     if telling.is_hurried { continue }
-    command = @viewer.listen_for(time_to_read_line) else continue
+    command = @wait_for_reader() else continue
     if choice_of(command, story.seed) is some(choice) { return choice }
     telling.is_hurried = command == :skip
   }
@@ -71,24 +71,43 @@ fn Show.tell(edit self, story: History) -> Choice? {
   none
 }
 
+// Leaves time to read a line of the ending, unless a command is typed first.
+fn Show.wait_for_reader(edit self) -> Command? {
+  deadline = Clock.monotonic() + time_to_read_line
+  loop {
+    command = try @viewer.listen_until(deadline)
+    if command != :unknown { return command }
+  }
+}
+
 fn Show.play_season(edit self, edit telling: Telling, season: Size) -> Choice? {
-  started = Clock.monotonic()
+  deadline = Clock.monotonic() + time_on_screen(telling.story, season)
+  hint = if season == history.last_season { "" } else { playing_hint }
   if telling.medium is :scroll {
     news = scroll.season(telling.story, telling.entries, season, @sheet())
     if not news.is_empty() { io.write_stdout(news) }
   } else if not telling.is_hurried or season == history.last_season {
-    @project(edit telling, season, if season == history.last_season { "" } else { playing_hint })
+    @project(edit telling, season, hint)
   }
 
   if telling.is_hurried { return none }
 
-  // However long the drawing took, there is always a moment to look for a command.
-  time_left = max(time_on_screen(telling.story, season) - (Clock.monotonic() - started), 1ms)
-  var command = try @viewer.listen_for(time_left)
+  // A line that isn't a command doesn't cut the season short, but it does push the picture up.
+  var command = try @viewer.listen_until(deadline)
+  while command == :unknown {
+    telling.forget_screen()
+    @project(edit telling, season, hint)
+    command = try @viewer.listen_until(deadline)
+  }
+
   if command == :enter { command = try @pause(edit telling, season) }
-  if edit telling.medium is :film(film) { film.forget_screen() }
+  telling.forget_screen()
   telling.is_hurried = command == :skip
   choice_of(command, telling.story.seed)
+}
+
+fn Telling.forget_screen(edit self) {
+  if edit @medium is :film(film) { film.forget_screen() }
 }
 
 // Waits for the next line, and returns it.

@@ -39,16 +39,26 @@ pub fn Viewer.ask(edit self) -> Command? {
   parse(try line)
 }
 
-// Lets this much time pass, unless a command is typed first.
-pub fn Viewer.listen_for(edit self, time: Duration) -> Command? {
-  if not @can_interrupt() {
-    _ = tasks.sleep(time)
-    return none
+// Lets time pass until the deadline, unless a line is typed first.
+pub fn Viewer.listen_until(edit self, deadline: MonotonicTime) -> Command? {
+  if @can_interrupt() {
+    // If the time runs out, any part of a line that has come is kept for the next call.
+    command = tasks.limit_waits(time_until(deadline), () => @ask()) catch io.Error {
+      reason: :busy | :canceled,
+      ..,
+    } {
+      none
+    }
+
+    if not @has_left { return command }
   }
 
-  // If the time runs out, any part of a line that has come is kept for the next call.
-  tasks.limit_waits(time, () => @ask()) catch io.Error { reason: :busy | :canceled, .. } { none }
+  _ = tasks.sleep(time_until(deadline))
+  none
 }
+
+// However late it is, there is always a moment to look for a command.
+fn time_until(deadline: MonotonicTime) -> Duration { max(deadline - Clock.monotonic(), 1ms) }
 
 test "a command is one word or a seed, in any case" {
   expect ["", "  ", " Q ", "quit", "s", "SKIP", "a", "again", "42"].map(line => parse(line))
