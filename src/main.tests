@@ -1,10 +1,14 @@
 // These tests run the real main on a simulated machine.
+import sim
 import tasks
 import extra/tui
 import server/scenarios { HostProcess, becomes_true, run_command, start_command }
 import ./chronicle
 import ./history { History }
 import ./onlooker
+import ./palette
+import ./scroll { Sheet }
+import ./stage { Stage }
 
 fn with_tool(scene: fn()) { scenarios.run(main, autostart: false, scene) }
 
@@ -82,6 +86,81 @@ test "on a terminal the years tick in place, and slow down at a near collision" 
     watch_for(2s)
     expect screen(process).contains("Year   7") and screen(process).contains("time slows")
     expect screen(process).count("OH crowds OO") == 1
+    process.signal(:kill)
+  })
+}
+
+test "each season of a whole history is on the terminal at its time, with nothing left over"
+    with scenarios {
+  set_time_limit(120s)
+  sim.set_max_delay(0ms)  // Otherwise each season starts a little late, and that adds up.
+  story = History.invent(0)
+  entries = chronicle.entries(story)
+  stage = Stage.new(Sheet { columns: 80, rows: 24, support: :ansi16 })
+  with_tool(() => {
+    process = start_command("0", has_terminal: true)
+    var pane = tui.Pane.new(80, 24, 0), bytes_read = 0, starts = Clock.monotonic()
+    for season, moment in story.seasons {
+      is_slow = onlooker.is_tense(moment.speech)
+      watch_for(starts + 25ms - Clock.monotonic())
+      starts += if season == 0 { 6s } else if is_slow { 160ms } else { 50ms }
+
+      printed = process.terminal_output()
+      _ = pane.push(printed.bytes[bytes_read..])
+      bytes_read = printed.size
+
+      shown = pane.frame(0)
+      hint = if season < 1200 { "Enter pauses, s skips, q quits" } else { "" }
+      expect shown.runs()[..23] == stage.draw(story, entries, season, hint).runs()
+      expect onlooker.read_warning(shown, 1)
+        == onlooker.warning_to_see(story.warning, moment.speech, :ansi16)
+      expect shown.text().contains("time slows") == is_slow
+    }
+
+    process.signal(:kill)
+  })
+}
+
+test "in full color too, the large warning goes from BOAT to BOOT in OH's color" with scenarios {
+  with_tool(() => {
+    process = start_command("COLORTERM=truecolor 0", has_terminal: true)
+    for (wait, noun) in [(1s, "BOAT"), (10s, "BOOT")] {
+      watch_for(wait)
+      shown = onlooker.read_warning(onlooker.terminal_after(process.terminal_output(), 80, 24), 1)
+      expect shown.map(word => word.text) == ["MIND", "THE", noun]
+      expect shown[2].color == palette.of(:oh).color()
+    }
+
+    process.signal(:kill)
+  })
+}
+
+// Returns the three words that follow this one, in the lowest row that has it.
+fn warning_after(word: Str, frame: tui.Frame) -> List<onlooker.Seen> {
+  for row in reverse onlooker.cells(frame) {
+    words = onlooker.read_words(row)
+    if words.find_where(each => each.text == word) is some(at) { return copy words[at + 1..at + 4] }
+  }
+
+  panic("it isn't shown")
+}
+
+test "the ending has the words that arrived and those that were sent, in their colors by then"
+    with scenarios {
+  (seed, option) = (u64(each(0..8)), each("", "--scroll"))
+  story = History.invent(seed)
+  arrived = onlooker.warning_to_see(story.warning, story.seasons[1200].speech, :ansi16)
+  with_tool(() => {
+    process = start_command("{seed} {option}", has_terminal: true)
+    type_line(process, "s")
+    expect becomes_true(1m, () => process.terminal_output().contains("or q to quit."))
+    shown = onlooker.terminal_after(process.terminal_output(), 80, 24)
+    expect warning_after("Words:", shown) == arrived
+
+    sent = warning_after("said", shown)
+    expect sent.map(word => word.text).join(" ") == story.warning.first_text()
+    expect sent.map(word => word.color) == arrived.map(word => word.color)
+    expect shown.text().contains(story.warning.disaster)
     process.signal(:kill)
   })
 }

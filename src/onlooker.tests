@@ -31,6 +31,13 @@ pub fn nearest_home(point: Point) -> Vowel {
   nearest
 }
 
+// Returns whether two vowels that haven't merged are near each other.
+pub fn is_tense(now: Speech) -> Bool {
+  Vowel.all.any(a => Vowel.all.any(b => {
+    now.voice(a) != now.voice(b) and squared_gap(now.place(a), now.place(b)) < 80 * 80
+  }))
+}
+
 // A word as it is read off the screen.
 pub data Seen { text: Text, color: tui.Color }
 
