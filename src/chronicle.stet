@@ -66,6 +66,13 @@ pub fn opening(story: History) -> List<Line> {
 }
 
 pub fn ending(story: History) -> List<Line> {
+  // The descendant is given the words of the last season, and they aren't the ones that were sent.
+  spec verb = story.warning.verb
+  spec noun = story.warning.noun
+  spec arrival = story.seasons[history.last_season].speech
+  claim says(result[0][1], verb, arrival) and says(result[0][3], noun, arrival)
+  claim result[0][1].text != verb.first_spelling() or result[0][3].text != noun.first_spelling()
+
   (warning, now) = (story.warning, story.last_speech())
   [
     [plain("The message reaches {name_from(keepers, story)}, twelfth Keeper of the Words: ")]

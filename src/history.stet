@@ -23,8 +23,15 @@ pub type History {
   pub readonly seasons: List<Season>,
 }
   claim @seasons.size == last_season + 1
+  claim starts_at_home(@seasons[0].speech)
   claim never_part(@seasons)
   claim @warning.is_garbled(@seasons[last_season].speech)
+
+spec fn starts_at_home(first: Speech) -> Bool {
+  every vowel: Vowel {
+    first.voice(vowel) == vowel and first.place(vowel) == vowel.hearth
+  }
+}
 
 // Vowels that are merged in one season are merged in every later one.
 spec fn never_part(seasons: [Season]) -> Bool {
@@ -38,7 +45,10 @@ spec fn never_part(seasons: [Season]) -> Bool {
 pub fn year_of(season: Size) -> Int { season / seasons_per_year }
 
 // Drafts histories until one garbles the warning and is worth watching. That takes a few tries.
-pub fn History.invent(seed: u64) -> History {
+// It uses no clock and no outside randomness, so a seed always tells the same one.
+pub fn History.invent(seed: u64) -> History uses nothing {
+  claim result.seed == seed
+
   warning = archive.for_seed(seed)
   var rng = random.new(seed)
   loop {
@@ -53,6 +63,7 @@ pub fn History.last_speech(self) -> Speech { @seasons[last_season].speech }
 
 fn draft(warning: Warning, take rng: Rng) -> List<Season> {
   claim result.size == last_season + 1 and never_part(result)
+  claim starts_at_home(result[0].speech)
 
   var plot = Shift.new(rng)
   var seasons: List<Season> = [Season { speech: plot.speech, event: none }]

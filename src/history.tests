@@ -1,3 +1,5 @@
+import ./onlooker
+
 test "a seed always invents the same history, and the next seed another" (seed: u64) {
   expect History.invent(seed) == History.invent(seed)
   expect History.invent(seed).seasons != History.invent(seed +% 8).seasons
@@ -33,4 +35,74 @@ test "enough drafts are kept that no seed has to try for long" {
   })
 
   expect kept >= 10
+}
+
+fn spellings(story: History, word: warnings.Word) -> List<Text> {
+  var all = story.seasons.map(season => word.heard(season.speech).spelling)
+  all.dedup()
+  all
+}
+
+test "seed 0 is the spec's: BOAT wavers into BOOT, and later BEAT" {
+  story = History.invent(0)
+  expect spellings(story, story.warning.noun)[..7]
+    == ["BOAT", "BOOT", "BOAT", "BOOT", "BEAT", "BOOT", "BEAT"]
+}
+
+// People pass seeds to each other, so a change that gives one another history has to be deliberate.
+test "the seeds take the warnings in turn, and keep the endings that they have always had" {
+  told = List.filled_by(9, seed => {
+    story = History.invent(u64(seed))
+    "{story.warning.first_text()}: {story.warning.text(story.last_speech())}"
+  })
+
+  expect told == [
+    "MIND THE BOAT: MOANED THE BOUGHT",
+    "FLEE THE POOL: FLOW THE POOL",
+    "SEE THE FLAW: SAY THE FLOE",
+    "BAIT THE LINE: BITE THE LANE",
+    "FOOL THE TALL: FALL THE TEAL",
+    "STALL THE MULE: STYLE THE MEAL",
+    "PILE THE COAL: POOL THE COAL",
+    "KNOW THE LAW: NEIGH THE LEI",
+    "MIND THE BOAT: MIND THE BAIT",
+  ]
+}
+
+test "every history has four flights, one or two mergers, and three spellings of each word" {
+  for seed in 0..200 {
+    story = History.invent(u64(seed))
+    expect story.seasons.count(season => season.event is some(:flees(_, _, _))) >= 4
+    expect 4 <= story.last_speech().survivors().size <= 5
+    for word in [story.warning.verb, story.warning.noun] {
+      expect Set.of(spellings(story, word)).size >= 3
+    }
+  }
+}
+
+test "every event is something that the vowels are seen to do" (seed: u64) {
+  seasons = History.invent(seed).seasons
+  for at in 1..seasons.size {
+    (before, now) = (seasons[at - 1].speech, seasons[at].speech)
+    is_merger = seasons[at].event is some(:swallows(_, _))
+    expect now.survivors().size == before.survivors().size - if is_merger { 1 } else { 0 }
+
+    event = seasons[at].event else continue
+    next = seasons[at + 1..].first_where(season => season.event is not none)
+    match event {
+      :creeps(vowel, home) | :drifts(vowel, home) | :flees(vowel, home, _) => {
+        expect now.home(vowel) != home
+        arrival = next else panic("it never arrives")
+        expect arrival.speech.home(vowel) == home
+        is_taken = Vowel.all.any(other => now.home(other) == home)
+        if event is not :flees(_, _, _) { expect is_taken == (event is :creeps(_, _)) }
+      }
+      :crowds(intruder, tenant) => {
+        expect not now.are_merged(intruder, tenant)
+        expect onlooker.squared_gap(now.place(intruder), now.place(tenant)) < 80 * 80
+      }
+      :swallows(eater, prey) => expect before.voice(prey) != eater and now.voice(prey) == eater
+      :settles(vowel, home) => expect now.home(vowel) == home
+    }
+  }
 }

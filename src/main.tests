@@ -46,6 +46,7 @@ test "with no seed, the one that was picked is named and tells the same story ag
     told = run_command("")
     seed = told.stdout.lines()[0].words().last() else panic("no heading")
     expect run_command(seed) == told
+    expect seed.size <= 4
   })
 }
 
