@@ -13,6 +13,24 @@ test "the news follows each word from how it left to how it arrived" (seed: u64)
   }
 }
 
+test "a waver at a border is news once, and a spelling that lasts is never left out" {
+  story = History.invent(u64(each(0..24)))
+  for word in [story.warning.verb, story.warning.noun] {
+    spellings = story.seasons.map(season => word.heard(season.speech).spelling)
+    news = respellings(story, word)
+    for at in 1..news.size {
+      is_undone = news[at].line[2].text == news[at - 1].line[0].text
+      expect not is_undone or news[at].season - news[at - 1].season > 4 * 5
+    }
+
+    for season in 4 * 5..spellings.size {
+      if spellings[season - 4 * 5..season].any(each => each != spellings[season]) { continue }
+      told = news.last_where(entry => entry.season <= season)
+      expect spellings[told?.season else 0] == spellings[season]
+    }
+  }
+}
+
 test "the descendant acts on the words that arrived" (seed: u64) {
   story = History.invent(seed)
   lines = ending(story).map(line => text_of(line))

@@ -98,6 +98,33 @@ test "each cluster is drawn around the place where its vowel is, in its color, a
   }
 }
 
+test "flicker is in the colors of the crowded vowels, and a trail in that of the one that passed" {
+  (story, mosaic) = (History.invent(u64(each(0..3))), Mosaic.new(80, 16, :ansi16))
+  var trails = 0
+  for season in seasons_to_look_at(story) {
+    now = story.seasons[season].speech
+    for row, line in onlooker.cells(mosaic.draw(story, season)) {
+      for column, cell in line {
+        if cell.glyph is not '*' | 'x' | ',' { continue }
+        point = point_at(column, row, 80, 16)
+        vowel = now.survivors()
+            .first_where(each => palette.color_of(each, :ansi16) == cell.style.color)
+          else panic("it has no vowel's color")
+        if cell.glyph == ',' {
+          recent = story.seasons[max(season - 24, 0)..season]
+          expect recent.any(past => is_within(point, past.speech.place(vowel), 13))
+          trails += 1
+        } else {
+          expect Vowel.all.any(other => pace.nearly_collide(now, vowel, other))
+          expect is_within(point, now.place(vowel), 90)
+        }
+      }
+    }
+  }
+
+  expect trails > 0
+}
+
 // Returns the columns of the cells that are printed on the vowel's color, which spell its name.
 fn name_columns(line: [Cell], vowel: Vowel, support: ColorSupport) -> List<Int> {
   color = palette.color_of(vowel, support)

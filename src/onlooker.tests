@@ -56,6 +56,19 @@ pub fn warning_to_see(warning: Warning, now: Speech, support: ColorSupport) -> L
   ]
 }
 
+// Every vowel's name and every spelling of the warning's words has to be in its vowel's color.
+pub fn expect_colors(words: [Seen], warning: Warning, now: Speech, support: ColorSupport) {
+  for seen in words {
+    var owners = Vowel.all.filter(vowel => vowel.label == seen.text)
+    for word in [warning.verb, warning.noun] {
+      if word.readings.any(reading => reading.spelling == seen.text) { owners.push(word.vowel) }
+    }
+
+    if owners.is_empty() { continue }
+    expect owners.any(vowel => seen.color == palette.color_of(now.voice(vowel), support))
+  }
+}
+
 // Returns the first and last seasons, and those on each side of a change in a spelling or a color.
 pub fn turning_points(story: History) -> List<Size> {
   seen = story.seasons.map(season => warning_to_see(story.warning, season.speech, :ansi16))

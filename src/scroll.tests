@@ -21,6 +21,7 @@ test "beside each line of news, and under each picture, is the warning as it is 
     for words in lines {
       expect words[1].text.trim_suffix(":") == "{at / 4}"
       expect words[2..5] == onlooker.warning_to_see(story.warning, moment.speech, :ansi16)
+      onlooker.expect_colors(words, story.warning, moment.speech, :ansi16)
     }
 
     // All of this season's news is there, and in order.

@@ -74,6 +74,31 @@ test "the warning is as large as the screen allows, and right at every size" {
   for season in [0, 30, history.last_season] { expect_warning(stage, scale, story, season) }
 }
 
+test "news is shown for twelve years or until there is more, in its vowels' present colors" {
+  (story, stage) = (History.invent(u64(each(0..3))), Stage.new(Sheet { ..usual, support: :ansi16 }))
+  entries = chronicle.entries(story)
+  for season in entries[0].season..=history.last_season by 5 {
+    fresh = entries.filter(entry => 0 <= season - entry.season < 4 * 12)
+    lines = Topic.all.filter_map(topic => {
+      chronicle.text_of((try fresh.last_where(entry => entry.topic == topic)).line)
+    })
+
+    rows = onlooker.cells(stage.draw(story, entries, season, ""))[21..]
+    words = rows.flat_map(row => onlooker.read_words(row))
+    expect words.map(word => word.text).join("") == lines.join("").replace(" ", "")
+    onlooker.expect_colors(words, story.warning, story.seasons[season].speech, :ansi16)
+  }
+}
+
+test "the history is labeled as invented at every width that has room for it" {
+  for columns in 27..90 {
+    expect screen(7, 600, Sheet { columns, rows: 10, support: :plain })
+      .text()
+      .lines()[0]
+      .ends_with("an invented history, seed 7")
+  }
+}
+
 test "every spelling can be read in large letters, each word in its own color" {
   (warning, scale) = (each(archive.all), each(1, 2))
   for home in Vowel.all {
