@@ -16,12 +16,15 @@
 4. Time slows at each near collision, and only then.
 5. The descendant never receives the warning that was sent, and acts on the words that did arrive.
 6. A seed always tells the same history, and every history is labeled as invented.
+7. The picture shows why a word changes. Each cluster and its name are where its vowel is, in that
+   vowel's color, and a seam marks every border between two homes.
 
 ## Other rules that a user would notice
 - There are six vowels, all long. THE never changes, and wears no vowel's color.
 - A vowel that comes back to its own old home gets its word's first spelling back.
 - A vowel that only passes through a home changes its word for as long as it is there.
 - The large warning shows every waver at a border, but the news reports the crossing only once.
+- A piece of news stays on the screen for twelve years, unless there is more on the same subject.
 - The seed also picks the warning, one of eight in turn. A seed is any whole number from 0 to
   2^64 - 1, and the one after the last is 0. A random one is below 10,000.
 - Every history has at least four flights and one or two mergers. Each word goes through at least
