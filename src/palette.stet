@@ -81,13 +81,11 @@ pub fn style(ink: Ink, now: Speech, support: ColorSupport) -> tui.Style {
 
 pub fn runs(line: [Span], now: Speech, support: ColorSupport) -> List<tui.Run> {
   claim result.size == line.size
+  claim every at, span in line { result[at].text == span.text }
   claim every at, span in line {
-    result[at].text == span.text
-      and if span.ink is :vowel(vowel) {
-        result[at].style.color == color_of(now.voice(vowel), support)
-      } else {
-        true
-      }
+    if span.ink is :vowel(vowel) {
+      result[at].style.color == color_of(now.voice(vowel), support)
+    }
   }
 
   line.map(span => tui.Run { text: span.text, style: style(span.ink, now, support) })
