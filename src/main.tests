@@ -178,6 +178,19 @@ test "the picture follows the size of the window" with scenarios {
   })
 }
 
+test "the picture comes back whole after Ctrl-Z and fg" with scenarios {
+  with_tool(() => {
+    process = start_command("0", has_terminal: true)
+    watch_for(7s)
+    before = process.terminal_output()
+    watch_for(2s)
+    after = process.terminal_output()[before.size..]
+    shell = "^Z\n[1]+  Stopped\n$ fg\nout/main 0\n"
+    expect onlooker.terminal_after(before + shell + after, 80, 24).text() == screen(process)
+    process.signal(:kill)
+  })
+}
+
 test "with --scroll, or on a dumb terminal, the cursor is never moved" with scenarios {
   arguments = each("0 --scroll", "TERM=dumb 0")
   with_tool(() => {
