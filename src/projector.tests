@@ -1,0 +1,44 @@
+import ./onlooker
+
+// What a shell, another program or the echo of typing can do to the screen, unknown to this one.
+type Upset = line_break | typing(letters: u8) | clear | cursor_to(column: u8, row: u8)
+
+fn Upset.printed(self) -> Text {
+  match self {
+    :line_break => "\n"
+    :typing(letters) => "x".repeat(letters)
+    :clear => "\u{1b}[H\u{1b}[2J"
+    :cursor_to(column, row) => "\u{1b}[{row % 24 + 1};{column % 80 + 1}H"
+  }
+}
+
+const sheet = Sheet { columns: 80, rows: 24, support: :ansi16 }
+
+test "whatever else is printed, two years later the picture is whole and the cursor is below it" (
+  upsets: List<Upset>,
+  at: u16,
+) {
+  (story, first) = (History.invent(0), Int(at) % 1190)
+  entries = chronicle.entries(story)
+  var film = Projector.new(sheet)
+  var printed = film.show(story, entries, first, "", sheet)
+  for upset in upsets { printed.add(upset.printed()) }
+  last = first + 2 * 4
+  for season in first + 1..=last { printed.add(film.show(story, entries, season, "", sheet)) }
+
+  // The ending is printed wherever the cursor is, so a mark there mustn't be in the picture.
+  shown = onlooker.terminal_after("{printed}\r?", 80, 24)
+  expect shown.runs()[..23] == Stage.new(sheet).draw(story, entries, last, "").runs()
+  expect shown.text().lines()[23].starts_with("?")
+}
+
+test "what is being typed stays where it is while the years go by" {
+  story = History.invent(0)
+  entries = chronicle.entries(story)
+  var film = Projector.new(sheet), printed = ""
+  for season, key in "1234567890".char_list() {
+    printed.add("{film.show(story, entries, season, "", sheet)}{key}")
+  }
+
+  expect onlooker.terminal_after(printed, 80, 24).text().lines()[23].trim_end() == "1234567890"
+}
