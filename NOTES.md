@@ -30,6 +30,8 @@
 - Every history has at least four flights and one or two mergers. Each word goes through at least
   three spellings, though one of them may end as it began.
 - Year 0 stays up for six seconds, so that the opening can be read.
+- If something else moves the screen, as Ctrl-Z and `fg` do, the picture is whole again within two
+  of its years. It isn't redrawn while time stands still, in year 0 or a pause.
 - A line that isn't a command is ignored, except that it ends a pause. While the ending is being
   told, Enter brings its next line.
 - Piped input never interrupts a history: its lines are read as each one ends. The program quits

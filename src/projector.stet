@@ -13,7 +13,14 @@ const restore_cursor = "\u{1b}8"
 const hide_cursor = "\u{1b}[?25l"
 const show_cursor = "\u{1b}[?25h"
 
-// `shown` has the lines that are known to be on the screen.
+// The first row is 1. The cursor stays in its column.
+fn go_to_row(row: Size) -> Text { "\u{1b}[{row}d" }
+
+// A shell, or the echo of typing, can move the screen at any time. So the rows take turns to be
+// printed again even if they haven't changed, and all of them are within this many seasons.
+const seasons_to_mend = 8
+
+// `shown` has the lines that were last put on the screen.
 pub type Projector { stage: Stage, shown: List<Text> = [] }
 
 pub fn Projector.new(sheet: Sheet) -> Projector { Projector { stage: Stage.new(sheet) } }
@@ -41,12 +48,14 @@ pub fn Projector.show(
 
   var printed = ""
   for row, line in lines {
-    if @shown.get(row) != line { printed.add(line) }
+    is_its_turn = row % seasons_to_mend == season % seasons_to_mend
+    if is_its_turn or @shown.get(row) != line { printed.add(line) }
     printed.add("\n")
   }
 
   // Except in a fresh start, the cursor goes back to the end of whatever is being typed.
-  (before, after) = if @shown.is_empty() { ("", erase_line) } else { (save_cursor, restore_cursor) }
+  go_back = "{restore_cursor}{go_to_row(sheet.rows)}"
+  (before, after) = if @shown.is_empty() { ("", erase_line) } else { (save_cursor, go_back[..]) }
   @shown = lines
   "{hide_cursor}{before}{go_to_top}{printed}{after}{show_cursor}"
 }
