@@ -1,6 +1,6 @@
 #!/usr/bin/env python3
 """Plays the built program, $PROGRAM, on a real terminal that is larger than most."""
-import fcntl, os, pty, select, signal, struct, termios, time
+import fcntl, os, pty, re, select, signal, struct, termios, time
 
 
 def start(*arguments):
@@ -20,12 +20,18 @@ def read_until(terminal, text):
             recent = recent[-200:] + os.read(terminal, 1 << 16)
 
 
-def exit_code(pid, terminal):
+def read_the_rest(terminal):
+    rest = b""
     try:
-        while os.read(terminal, 1 << 16):
-            pass
+        while piece := os.read(terminal, 1 << 16):
+            rest += piece
     except OSError:  # The terminal has closed.
         pass
+    return rest
+
+
+def exit_code(pid, terminal):
+    read_the_rest(terminal)
     return os.waitstatus_to_exitcode(os.waitpid(pid, 0)[1])
 
 
@@ -43,4 +49,13 @@ assert exit_code(pid, terminal) == 0
 pid, terminal = start("1")
 read_until(terminal, "leaves three words")
 os.write(terminal, b"\x03")
+assert exit_code(pid, terminal) == -signal.SIGINT
+
+# The first picture is far more than a terminal holds unread, so this Ctrl-C comes partway through.
+pid, terminal = start("1")
+read_until(terminal, "▀")
+os.write(terminal, b"\x03")
+rest = read_the_rest(terminal)
+assert rest.rfind(b"\x1b[?25h") > rest.rfind(b"\x1b[?25l"), "the cursor is left hidden"
+assert re.findall(rb"\x1b\[[0-9;]*m", rest)[-1] == b"\x1b[0m", "a color is left on"
 assert exit_code(pid, terminal) == -signal.SIGINT
