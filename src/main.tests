@@ -1,6 +1,7 @@
 // These tests run the real main on a simulated machine.
 import sim
 import tasks
+import unix { SignalKind }
 import extra/tui
 import server/scenarios { HostProcess, becomes_true, run_command, start_command }
 import ./chronicle
@@ -306,5 +307,35 @@ test "with only the output in a pipe, it tells one history and asks nothing" wit
     process = start_command("0", has_piped_output: true, has_terminal: true)
     expect process.wait_for_exit(1s) == 0
     expect process.stdout().ends_with("This was an invented history, seed 0.\n")
+  })
+}
+
+// Returns whether the cursor is showing, and what is typed next has no color or style.
+fn is_fit_for_a_shell(printed: [u8]) -> Bool {
+  var pane = tui.Pane.new(80, 24, 0)
+  _ = pane.push(concat([printed, "\r?"]))
+  shown = pane.frame(0)
+  (column, row) = shown.cursor else return false
+  column == 1 and onlooker.cells(shown)[row][0] == onlooker.Cell { glyph: '?', style: tui.Style {} }
+}
+
+test "a signal ends it at once, and leaves the terminal fit for use, wherever the output was cut"
+    with scenarios {
+  signal = each(SignalKind.int, :quit, :term)
+  arguments = each("0", "0 --scroll")
+  typed = each("boat", "", "s")  // It is playing, paused, or asking what to do next.
+  with_tool(() => {
+    process = start_command(arguments, has_terminal: true)
+    watch_for(6100ms)
+    type_line(process, typed)
+    before = process.terminal_output()
+    process.signal(signal)
+    expect process.wait_for_exit(10ms) == Int(signal.exit_code())
+
+    // At Ctrl-C a terminal drops what it hasn't shown yet, even from the middle of an escape.
+    after = process.terminal_output()[before.size..]
+    for cut in 0..before.size by before.size / 40 {
+      expect is_fit_for_a_shell(concat([before.bytes[..cut], after]))
+    }
   })
 }
