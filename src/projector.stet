@@ -1,5 +1,4 @@
-// Animates a terminal by printing whole lines over the last ones. It changes none of the
-// terminal's modes for longer than one write, so there is nothing to restore after Ctrl-C.
+// Animates a terminal by printing whole lines over the last ones.
 import extra/tui
 import ./chronicle { Entry }
 import ./history { History }
@@ -27,6 +26,9 @@ pub fn Projector.new(sheet: Sheet) -> Projector { Projector { stage: Stage.new(s
 
 // Returns enough line breaks to move what was on the screen safely into the scrollback.
 pub fn make_room(sheet: Sheet) -> Text { "\n".repeat(max(sheet.rows - 1, 0)) }
+
+// Returns what to print if a picture may have been cut short, which leaves the cursor hidden in it.
+pub fn recover_cursor(sheet: Sheet) -> Text { "{go_to_row(sheet.rows)}{show_cursor}" }
 
 // Call this when something else has been printed, such as a line that the viewer typed.
 pub fn Projector.forget_screen(edit self) { @shown.clear() }

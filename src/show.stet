@@ -1,5 +1,6 @@
 // Tells histories in real time on a terminal, or all at once anywhere else.
 import io
+import sockets
 import terminal
 import ./chronicle { Entry }
 import ./history { History }
@@ -10,12 +11,15 @@ import ./viewer { Command, Viewer }
 
 const time_to_read_opening = 6s
 const time_to_read_line = 2500ms
+const time_to_tidy_up = 2s
 const usual_columns = 80
 const usual_rows = 24
 
 const playing_hint = "Enter pauses, s skips, q quits"
 const paused_hint = "Paused. Press Enter to resume."
 const question = "Enter for another history, a number for that seed, a for again, or q to quit."
+
+const colors_off = "\u{1b}[0m"
 
 // What the viewer wants instead of this history, or after it.
 type Choice = history(seed: u64) | quit
@@ -29,10 +33,27 @@ type Show { viewer: Viewer, is_film: Bool }
 type Telling { story: History, entries: List<Entry>, medium: Medium, is_hurried: Bool }
 
 pub fn run(first_seed: u64, must_scroll: Bool) {
-  is_film = not must_scroll and terminal.palette(:output) != :plain
-  var show = Show { viewer: Viewer.new(), is_film }, choice = Choice.history(first_seed)
+  is_plain = terminal.palette(:output) == :plain
+  var show = Show { viewer: Viewer.new(), is_film: not must_scroll and not is_plain }
+  if is_plain { return show.tell_from(first_seed) }
+
+  (_, received) = sockets.until_signal([:int, :quit, :term], time_to_tidy_up, () => {
+    show.tell_from(first_seed) catch io.Error { reason: :canceled, .. } { show.tidy_up() }
+  })
+
+  if received is some(signal) { Signals.exit_with_signal(signal) }
+}
+
+// At Ctrl-C a terminal drops what it hasn't shown yet, so any write may have been cut short.
+fn Show.tidy_up(self) {
+  cursor = if @is_film { projector.recover_cursor(@sheet()) } else { "" }
+  as_cleanup(() => io.write_stdout("{colors_off}{cursor}"))
+}
+
+fn Show.tell_from(edit self, first_seed: u64) {
+  var choice = Choice.history(first_seed)
   while choice is :history(seed) {
-    choice = show.tell(History.invent(seed)) else show.ask_what_next(seed)
+    choice = @tell(History.invent(seed)) else @ask_what_next(seed)
   }
 }
 
