@@ -160,6 +160,11 @@ test "each cluster's name goes with it" {
   }
 }
 
+test "in year 13 of seed 2, EYE and AW are side by side, and both names can be read" {
+  drawn = Mosaic.new(80, 16, :plain).draw(History.invent(2), 53).text()
+  expect drawn.contains("EYE") and drawn.contains("AW")
+}
+
 test "an old home that its vowel has left is named at its hearth" {
   story = History.invent(0)
   expect not picture(story, 0).contains("oh")
