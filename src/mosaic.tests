@@ -160,6 +160,56 @@ test "each cluster's name goes with it" {
   }
 }
 
+// Returns each run of letters in a picture of characters, with its row. Only names have letters,
+// once the face and the flicker are taken away.
+fn names_in(frame: tui.Frame) -> List<(Text, Int)> {
+  var names = List<(Text, Int)>()
+  for row, line in onlooker.cells(frame) {
+    letters = line.map(cell => {
+      is_home = cell.style == tui.Style { dim: true } and cell.glyph is 'a'..='z'
+      if cell.style.reverse or is_home { "{cell.glyph}" } else { " " }
+    })
+
+    for name in letters.join("").words() { names.push((name, row)) }
+  }
+
+  names
+}
+
+// Returns the picture with no face, whose teeth and nostril are letters too.
+fn faceless(columns: Size, rows: Size) -> Mosaic {
+  var mosaic = Mosaic.new(columns, rows, :ansi16)
+  for edit spot in mosaic.spots { spot.tile = :border }
+  mosaic
+}
+
+// Every name has to be whole. Unless the picture is tiny, each cluster has its own, within a row.
+fn expect_names(mosaic: Mosaic, story: History, season: Size) {
+  (now, seen) = (story.seasons[season].speech, names_in(mosaic.draw(story, season)))
+  names = now.survivors().map(vowel => names_of(vowel, now).join("+"))
+  homes = Vowel.all.map(home => home.label.lower_ascii())
+  for (name, _) in seen { expect names.has(name) or homes.has(name) }
+
+  if mosaic.columns < 40 or mosaic.rows < 10 { return }
+  for at, vowel in now.survivors() {
+    own_row = now.place(vowel).y * mosaic.rows / 400
+    expect seen.any(((name, row)) => name == names[at] and (row - own_row).abs() <= 1)
+  }
+}
+
+test "no name is garbled or lost in any near collision" {
+  (story, (columns, rows)) = (History.invent(u64(each(0..8))), each((80, 16), (40, 10)))
+  mosaic = faceless(columns, rows)
+  for season, moment in story.seasons {
+    if onlooker.is_tense(moment.speech) { expect_names(mosaic, story, season) }
+  }
+}
+
+test "no name is garbled at any size" (seed: u64, columns: u8, rows: u8, first: u8) {
+  (story, mosaic) = (History.invent(seed), faceless(columns % 100, rows % 20))
+  for season in Int(first)..=history.last_season by 100 { expect_names(mosaic, story, season) }
+}
+
 test "in year 13 of seed 2, EYE and AW are side by side, and both names can be read" {
   drawn = Mosaic.new(80, 16, :plain).draw(History.invent(2), 53).text()
   expect drawn.contains("EYE") and drawn.contains("AW")
