@@ -238,9 +238,21 @@ pub fn Mosaic.draw(self, story: History, season: Size) -> tui.Frame {
   frame
 }
 
-// Names each cluster, and each old home whose hearth isn't hidden by one.
+// Names each cluster, and then each old home whose hearth isn't hidden by one.
 fn Mosaic.add_labels(self, edit frame: tui.Frame, scene: Scene) {
   (dark, is_rich) = (material(:hollow).0, palette.has_rich_color(@support))
+  var labels = List<Label>()
+  for cluster in scene.clusters {
+    color = palette.color_of(cluster.vowel, @support)
+    style = if is_rich {
+      tui.Style { color: dark.color(), background: color, bold: true }
+    } else {
+      tui.Style { color, reverse: true, bold: true }
+    }
+
+    @place_label(edit labels, cluster.place, cluster.label, style)
+  }
+
   for home in Vowel.all {
     if scene.clusters.any(
       cluster => vowels.distance(cluster.place, home.hearth) < cluster.radius + 16
@@ -253,27 +265,38 @@ fn Mosaic.add_labels(self, edit frame: tui.Frame, scene: Scene) {
       background: dark.mix(palette.of(home), 12).color(),
     }
 
-    @put_label(
-      edit frame,
+    @place_label(
+      edit labels,
       home.hearth,
       home.label.lower_ascii(),
       if is_rich { style } else { tui.Style { dim: true } },
     )
   }
 
-  for cluster in scene.clusters {
-    color = palette.color_of(cluster.vowel, @support)
-    style = if is_rich {
-      tui.Style { color: dark.color(), background: color, bold: true }
-    } else {
-      tui.Style { color, reverse: true, bold: true }
-    }
-
-    @put_label(edit frame, cluster.place, cluster.label, style)
-  }
+  for label in labels { frame.put(label.column, label.row, label.text, label.style) }
 }
 
-fn Mosaic.put_label(self, edit frame: tui.Frame, at: Point, text: Str, style: tui.Style) {
+data Label { column: Int, row: Int, text: Text, style: tui.Style }
+
+// Two labels with no gap between them would be read as one.
+fn Label.touches(self, other: Label) -> Bool {
+  @row == other.row
+    and @column <= other.column + other.text.size
+    and other.column <= @column + @text.size
+}
+
+// A label that would touch an earlier one steps a row up or down, whichever is nearer. In a picture
+// too small for that, it is left out, since part of a name could be taken for another.
+fn Mosaic.place_label(self, edit labels: List<Label>, at: Point, text: Str, style: tui.Style) {
   column = (2 * at.x * @columns / vowels.width - text.size + 1) / 2
-  frame.put(column, at.y * @rows / vowels.height, text, style)
+  if column < 0 or column + text.size > @columns { return }
+
+  own_row = at.y * @rows / vowels.height
+  nearer = if at.y * @rows % vowels.height < vowels.height / 2 { -1 } else { 1 }
+  for row in [own_row, own_row + nearer, own_row - nearer] {
+    label = Label { column, row, text, style }
+    if 0 <= row < @rows and not labels.any(other => label.touches(other)) {
+      return labels.push(label)
+    }
+  }
 }

@@ -141,15 +141,17 @@ test "each cluster's name goes with it" {
   for season in seasons_to_look_at(story) {
     (now, lines) = (story.seasons[season].speech, onlooker.cells(mosaic.draw(story, season)))
     for vowel in now.survivors() {
-      // Two names that are side by side on one row may overlap.
-      (place, row) = (now.place(vowel), now.place(vowel).y * rows / 400)
-      is_overlapped = now.survivors().any(other => {
+      // A name only leaves its row when another is beside it.
+      (place, own_row) = (now.place(vowel), now.place(vowel).y * rows / 400)
+      is_crowded = now.survivors().any(other => {
         other != vowel
-          and now.place(other).y * rows / 400 == row
+          and now.place(other).y * rows / 400 == own_row
           and (now.place(other).x - place.x).abs() < 56
       })
 
-      if is_overlapped { continue }
+      row = lines.find_where(line => not name_columns(line, vowel, support).is_empty())
+        else panic("it has no name")
+      expect (row - own_row).abs() <= if is_crowded { 1 } else { 0 }
 
       name = name_columns(lines[row], vowel, support)
       expect name.map(column => "{lines[row][column].glyph}").join("")

@@ -46,9 +46,8 @@ test "each word on the screen is spelled for its home, in the color of its clust
     expect shown[index].text == word.readings[Int(home)].spelling
     expect shown[index].style.color == palette.of(now.voice(word.vowel)).color()
 
-    // Its cluster's name is printed on that color, unless another's name is in the way.
-    is_crowded = Vowel.all.any(other => pace.nearly_collide(now, word.vowel, other))
-    expect is_crowded or rows[1..16].any(row => row.any(run => {
+    // Its cluster's name is printed on that color.
+    expect rows[1..16].any(row => row.any(run => {
       run.style.background == shown[index].style.color and run.text.split('+').has(word.vowel.label)
     }))
   }
