@@ -356,3 +356,28 @@ test "in full color, the tiles between two crowded vowels flicker brightly in bo
     expect between.count(stone => next.has(stone)) < between.size / 2
   }
 }
+
+// Returns the color that a terminal shows when it is sent this one.
+fn as_shown(color: Rgb, support: ColorSupport) -> Rgb {
+  sent =
+    tui.format_runs([tui.Run { text: "x", style: tui.Style { color: color.color() } }], support)
+  match onlooker.cells(onlooker.terminal_after(sent, 1, 1))[0][0].style.color {
+    :rgb(red, green, blue) => Rgb { red, green, blue }
+    :numbered(number) if number >= 232 => rgb(0x010101 * (8 + 10 * (u32(number) - 232)))
+    :numbered(number) if number >= 16 => {
+      (levels, at) = ([u8(0), 95, 135, 175, 215, 255], Int(number) - 16)
+      Rgb { red: levels[at / 36], green: levels[at / 6 % 6], blue: levels[at % 6] }
+    }
+    else => panic("it depends on the terminal's theme")
+  }
+}
+
+test "with 256 colors, a seam isn't the same color as any of the ground" {
+  var seams = Set<Rgb>(), ground = Set<Rgb>()
+  for stone in stones(Mosaic.new(80, 16, :ansi256), History.invent(0), 0) {
+    edit kind = if is_before_a_border(stone.column, stone.row, 80, 32) { seams } else { ground }
+    kind.add(as_shown(stone.color, :ansi256))
+  }
+
+  expect not seams.has_any(ground)
+}
