@@ -381,3 +381,32 @@ test "with 256 colors, a seam isn't the same color as any of the ground" {
 
   expect not seams.has_any(ground)
 }
+
+// Returns the vowel whose color this is the most like, or none if it is gray.
+fn vowel_like(color: Rgb, support: ColorSupport) -> Vowel? {
+  if color.red == color.green == color.blue { return none }
+  Vowel.all.min_by(vowel => hue_gap(color, as_shown(palette.of(vowel), support)))
+}
+
+test "as the terminal shows them, seams are gold, and a vowel's tiles are like it and no other" {
+  (story, support) = (History.invent(u64(each(0..2))), each(ColorSupport.ansi256, :true_color))
+  mosaic = Mosaic.new(80, 16, support)
+  var drawn = Set<(Tile, Rgb)>()
+  for season in 0..=history.last_season by 15 {
+    scene = Scene.new(story, season)
+    for stone in stones(mosaic, story, season) {
+      drawn.add((scene.tile(mosaic.spots[80 * stone.row + stone.column]), stone.color))
+    }
+  }
+
+  for (tile, color) in drawn {
+    shown = as_shown(color, support)
+    match tile {
+      :ground(_) => expect lightest(shown) <= 65
+      :border => expect lightest(shown) > 65 and hue_gap(shown, palette.gold) <= 30
+      :cluster(vowel, _) | :spark(vowel) | :trail(vowel) =>
+        expect lightest(shown) > 65 and vowel_like(shown, support) == vowel
+      :face(_) => panic("only the hollow's tiles were read")
+    }
+  }
+}
