@@ -23,6 +23,7 @@
 - There are six vowels, all long. THE never changes, and wears no vowel's color.
 - A vowel that comes back to its own old home gets its word's first spelling back.
 - A vowel that only passes through a home changes its word for as long as it is there.
+- With 256 colors, the ground of every home is gray, since there are no tints that dark.
 - A name that would touch another steps a row up or down. In a tiny picture it may be left out.
 - The large warning shows every waver at a border, but the news reports the crossing only once.
 - A piece of news stays on the screen for twelve years, unless there is more on the same subject.

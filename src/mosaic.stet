@@ -176,7 +176,7 @@ fn is_in_dark_course(point: Point) -> Bool {
   vowels.distance(point, Point { x: 350, y: 220 }) / 20 % 2 == 0
 }
 
-fn Scene.stone(self, spot: Spot) -> Rgb {
+fn Scene.stone(self, spot: Spot, support: ColorSupport) -> Rgb {
   // A cluster's tiles can't be taken for another vowel's.
   claim if @tile(spot) is :cluster(vowel, _) { palette.looks_like(result, vowel) }
 
@@ -193,14 +193,20 @@ fn Scene.stone(self, spot: Spot) -> Rgb {
       material(part).0.mix(dark, 16 + shade)
     :face(part) => material(part).0.mix(dark, shade)
     :ground(home) => dark.mix(palette.of(home), 10 + shade / 2)
+    :border if support is :ansi256 => palette.dull_gold
     :border => dark.mix(palette.gold, 26 + shade)
+    :trail(vowel) if support is :ansi256 => palette.dull(vowel)
     :trail(vowel) => dark.mix(palette.of(vowel), 30 + shade)
     :spark(vowel) => match noise(@season, spot.grain) % 4 {
       0 => palette.of(vowel).mix(white, 75)
+      _ if support is :ansi256 => palette.dull(vowel)
       else => dark.mix(palette.of(vowel), 35 + shade)
     }
-    :cluster(vowel, rim) =>
-      palette.of(vowel).mix(dark, rim / 6).mix(white, noise(spot.grain, @season / 6) % 22)
+    :cluster(vowel, rim) => {
+      // With 256 colors, a darker rim would be rounded halfway to another vowel's color.
+      shadow = if support is :ansi256 { 0 } else { rim / 6 }
+      palette.of(vowel).mix(dark, shadow).mix(white, noise(spot.grain, @season / 6) % 22)
+    }
   }
 }
 
@@ -224,8 +230,8 @@ pub fn Mosaic.draw(self, story: History, season: Size) -> tui.Frame {
   for row in 0..@rows {
     for column in 0..@columns {
       if palette.has_rich_color(@support) {
-        upper = scene.stone(@spots[2 * row * @columns + column])
-        lower = scene.stone(@spots[(2 * row + 1) * @columns + column])
+        upper = scene.stone(@spots[2 * row * @columns + column], @support)
+        lower = scene.stone(@spots[(2 * row + 1) * @columns + column], @support)
         frame.put(column, row, "▀", tui.Style { color: upper.color(), background: lower.color() })
       } else {
         (character, style) = scene.character(@spots[row * @columns + column], @support)

@@ -43,6 +43,18 @@ table glass(vowel: Vowel) -> (Rgb, tui.Color) {
 
 pub fn of(vowel: Vowel) -> Rgb { glass(vowel).0 }
 
+// A terminal with 256 colors rounds most dark shades to gray. These are shades that it does have.
+pub const dull_gold = rgb(0x875f00)
+
+pub table dull(vowel: Vowel) -> Rgb {
+  :ee  => rgb(0x008787)
+  :ay  => rgb(0x008700)
+  :eye => rgb(0x878700)
+  :aw  => rgb(0xaf0000)
+  :oh  => rgb(0x870087)
+  :oo  => rgb(0x5f5faf)
+}
+
 // The color is nearer to this vowel's than to any other vowel's.
 pub spec fn looks_like(color: Rgb, vowel: Vowel) -> Bool {
   every other: Vowel {
