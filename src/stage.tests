@@ -98,6 +98,10 @@ test "the history is labeled as invented at every width that has room for it" {
   }
 }
 
+test "on a narrow screen, seed 123456 isn't labeled as seed 1234" {
+  expect not screen(123456, 0, Sheet { ..usual, columns: 30 }).text().contains("seed 1234\n")
+}
+
 test "every spelling can be read in large letters, each word in its own color" {
   (warning, scale) = (each(archive.all), each(1, 2))
   for home in Vowel.all {
