@@ -102,6 +102,20 @@ test "on a narrow screen, seed 123456 isn't labeled as seed 1234" {
   expect not screen(123456, 0, Sheet { ..usual, columns: 30 }).text().contains("seed 1234\n")
 }
 
+test "the heading says that it is invented, and has all of the seed or none of it" {
+  story = History.invent(each(u64(7), 123456, u64.max_value()))
+  entries = chronicle.entries(story)
+  for columns in "invented".size..90 {
+    frame = Stage.new(Sheet { columns, rows: 10, support: :plain }).draw(story, entries, 0, "")
+    heading = Text(frame.text().lines()[0])
+    expect heading.contains("invented")
+
+    digits = heading.words().filter(word => word[0].is_digit()).join(" ")
+    fits = "an invented history, seed {story.seed}".size <= columns
+    expect digits == if fits { "{story.seed}" } else { "" }
+  }
+}
+
 test "every spelling can be read in large letters, each word in its own color" {
   (warning, scale) = (each(archive.all), each(1, 2))
   for home in Vowel.all {
