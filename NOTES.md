@@ -29,6 +29,7 @@
 - A piece of news stays on the screen for twelve years, unless there is more on the same subject.
 - The seed also picks the warning, one of eight in turn. A seed is any whole number from 0 to
   2^64 - 1, and the one after the last is 0. A random one is below 10,000.
+- If the screen is too narrow for the label with its seed, the heading only says "invented".
 - Every history has at least four flights and one or two mergers. Each word goes through at least
   three spellings, though one of them may end as it began.
 - Year 0 stays up for six seconds, so that the opening can be read.

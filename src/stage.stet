@@ -56,9 +56,10 @@ fn Stage.put_centered(self, edit frame: tui.Frame, row: Int, runs: [tui.Run]) {
   frame.put_row(max(@sheet.columns - tui.row_width(runs), 0) / 2, row, runs)
 }
 
-// On a narrow screen the title gives way, and not the label that says that this is invented.
+// On a narrow screen the title gives way, and then the seed, since a part of it is another seed.
 fn Stage.heading(self, story: History) -> Line {
   label = chronicle.label(story)
+  if label.size > @sheet.columns { return [faint("invented")] }
   if chronicle.title.size + 2 + label.size > @sheet.columns { return [faint(label)] }
   [gold(chronicle.title), faint("  {label}")]
 }
