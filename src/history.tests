@@ -80,6 +80,18 @@ test "every history has four flights, one or two mergers, and three spellings of
   }
 }
 
+// Drafts with no merger are too rare for a run of seeds to show that they are refused.
+test "a draft that lacks only a merger isn't kept" {
+  story = History.invent(0)
+  expect is_worth_watching(story.warning, story.seasons)
+
+  unmerged = story.seasons.map(season => {
+    if season.event is some(:swallows(_, _)) { Season { ..season, event: none } } else { season }
+  })
+
+  expect not is_worth_watching(story.warning, unmerged)
+}
+
 test "every event is something that the vowels are seen to do" (seed: u64) {
   seasons = History.invent(seed).seasons
   for at in 1..seasons.size {

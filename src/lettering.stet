@@ -35,6 +35,8 @@ pub fn height(scale: Size) -> Int { (tiles_high + 1) * scale / 2 }
 
 // Returns the text in large letters, as rows of the terminal. Each tile is `scale` columns wide.
 pub fn enlarge(text: [tui.Run], scale: Size) -> List<List<tui.Run>> {
+  claim result.size == 3 * scale
+
   // Each word keeps its own color.
   claim every row in result {
     row.size == text.size and every at in 0..text.size { row[at].style == text[at].style }

@@ -12,7 +12,7 @@ pub type Speech { voices: [Vowel; 6], places: [Point; 6] }
 pub spec fn keeps_mergers(before: Speech, after: Speech) -> Bool {
   every a: Vowel {
     every b: Vowel {
-      if before.are_merged(a, b) { after.are_merged(a, b) }
+      if before.voice(a) == before.voice(b) { after.voice(a) == after.voice(b) }
     }
   }
 }
