@@ -7,6 +7,10 @@
 - **Whose color is "that vowel's color"?** It could be the word's own vowel, or the one whose old home
   it has entered. A word wears its own vowel's color, so that the eye can follow one cluster. The
   spelling already tells whose home it is in.
+- **Should the news report a word that changes for a year and changes back?** In about one history in
+  five, a diving vowel clips a third home, as when seed 2's FLY is FLU in year 127. The large warning
+  shows it, but the news doesn't, so where lines are only added it is never seen. Reporting it would
+  add two lines of news a year apart.
 
 ## Rules that must always hold
 1. A word changes exactly when its vowel crosses from one old home into another, and it is spelled
@@ -18,6 +22,7 @@
 6. A seed always tells the same history, and every history is labeled as invented.
 7. The picture shows why a word changes. Each cluster and its name are where its vowel is, in that
    vowel's color, and a seam marks every border between two homes.
+8. After Ctrl-C, the terminal has its cursor and its usual colors.
 
 ## Other rules that a user would notice
 - There are six vowels, all long. THE never changes, and wears no vowel's color.
@@ -27,6 +32,7 @@
 - A name that would touch another steps a row up or down. In a tiny picture it may be left out.
 - The large warning shows every waver at a border, but the news reports the crossing only once.
 - A piece of news stays on the screen for twelve years, unless there is more on the same subject.
+  When there is none about the vowels, the news about the words moves up a row.
 - The seed also picks the warning, one of eight in turn. A seed is any whole number from 0 to
   2^64 - 1, and the one after the last is 0. A random one is below 10,000.
 - If the screen is too narrow for the label with its seed, the heading only says "invented".
