@@ -1,4 +1,6 @@
 // These tests run the real main on a simulated machine.
+import codec
+import sha256
 import sim
 import tasks
 import unix { SignalKind }
@@ -38,6 +40,50 @@ test "in a pipe, every line of news has its year and the warning as it is just t
   with_tool(() => {
     news = run_command("{seed}").stdout.lines().filter(line => line.starts_with("Year "))
     expect news.map(line => line.words().list()[..5].join(" ")) == expected
+  })
+}
+
+// The piped story has to have these lines in this order, each in its place by year, and all the
+// rest of it has to have this digest.
+fn expect_story(seed: u64, lines: [Text], digest_of_the_rest: Str) {
+  story = run_command("{seed}").stdout.lines().map(line => Text(line))
+  expect story.filter(line => lines.has(line)) == lines
+  expect story.filter_map(line => (try line.strip_prefix("Year "))[..3].trim().to_int()).is_sorted()
+
+  rest = story.filter(line => not lines.has(line)).map(line => "{line}\n").join("")
+  expect codec.hex(sha256.sha256(rest)) == digest_of_the_rest
+}
+
+test "in seed 2, a word that changes for a year is news both ways" with scenarios {
+  lines: List<Text> = [
+    "Year  56  SUE THE FLY        SIGH wavers into SUE.",
+    "Year  57  SIGH THE FLY       SUE wavers into SIGH.",
+    "Year 126  SAY THE FLU        FLY wavers into FLU.",
+    "Year 127  SAY THE FLY        FLU wavers into FLY.",
+  ]
+
+  with_tool(() => {
+    expect_story(2, lines, "9356a343dda3b2d13867cda9970bf3a72afa1ad9b0c96e20b3bacd7e965d59f3")
+  })
+}
+
+test "in seed 7, both words change at once, and the verb's news comes first" with scenarios {
+  lines: List<Text> = [
+    "Year 186  NEW THE LOO        NIGH wavers into NEW.",
+    "Year 186  NEW THE LOO        LIE wavers into LOO.",
+    "Year 187  NIGH THE LIE       NEW wavers into NIGH.",
+    "Year 187  NIGH THE LIE       LOO wavers into LIE.",
+  ]
+
+  with_tool(() => {
+    expect_story(7, lines, "ad0175aa28ff067c3c7dd60bc90bd84074beae747bc74d4e48ad8e3e2460246c")
+  })
+}
+
+test "in seed 0, BOAT wavers into BOOT, back and forward again, and is news once" with scenarios {
+  lines: List<Text> = ["Year   6  MIND THE BOOT      BOAT wavers into BOOT."]
+  with_tool(() => {
+    expect_story(0, lines, "d4e6a079d63eb6c145bce3d02fe81b0ab758982b7787226ada080fea89e21d16")
   })
 }
 

@@ -30,6 +30,11 @@ test "a near collision is announced, along with the word that it changed" {
   expect lines[21..23] == ["OH crowds OO. One of them must give.", "BOAT wavers into BOOT."]
 }
 
+test "when both words change in one season, the screen has the news of both" {
+  lines = screen(7, 99, usual).text().lines().map(line => Text(line.trim()))
+  expect lines[22] == "KNOW wavers into NEW. LOW wavers into LOO."
+}
+
 test "each word on the screen is spelled for its home, in the color of its cluster" (
   seed: u64,
   at: u16,
