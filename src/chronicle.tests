@@ -1,3 +1,5 @@
+import ./onlooker
+
 test "the news follows each word from how it left to how it arrived" (seed: u64) {
   story = History.invent(seed)
   for word in [story.warning.verb, story.warning.noun] {
@@ -29,6 +31,73 @@ test "a waver at a border is news once, and a spelling that lasts is never left 
       expect spellings[told?.season else 0] == spellings[season]
     }
   }
+}
+
+data Change { season: Size, from: Text, to: Text }
+
+// A slow model, which lists all of a word's changes and then strikes out the rest of each waver.
+fn changes_to_tell(spellings: [Text]) -> List<Change> {
+  var changes = List<Change>(), at = 0
+  for season in 1..spellings.size {
+    (from, to) = (spellings[season - 1], spellings[season])
+    if from != to { changes.push(Change { season, from, to }) }
+  }
+
+  while changes[at..] is [first, back, forward, ..] {
+    if back.to == first.from and forward.to == first.to and forward.season - first.season <= 4 * 4 {
+      changes.remove_range(at + 1, at + 3)
+    }
+
+    at += 1
+  }
+
+  changes
+}
+
+// Returns the three words of the warning in each season.
+fn warnings_seen(story: History) -> List<List<Text>> {
+  story.seasons.map(season => {
+    onlooker.warning_to_see(story.warning, season.speech, :plain).map(word => word.text)
+  })
+}
+
+fn word_news(story: History) -> List<(Size, Text)> {
+  news = entries(story).filter(entry => entry.topic == :words)
+  news.map(entry => (entry.season, text_of(entry.line)))
+}
+
+test "every change of a word is news in its season, the verb's first, but a waver only once" (
+  seed: u64,
+) {
+  story = History.invent(seed)
+  seen = warnings_seen(story)
+  changes =
+    changes_to_tell(seen.map(words => words[0])) + changes_to_tell(seen.map(words => words[2]))
+  expect word_news(story) == changes
+    .sorted_by(change => change.season)
+    .map(change => (change.season, "{change.from} wavers into {change.to}."))
+}
+
+test "a reader of the news alone learns every spelling that the warning ever had, in order" (
+  seed: u64,
+) {
+  story = History.invent(seed)
+  (seen, news) = (warnings_seen(story), word_news(story))
+  var believed = seen[0], learned: List<List<Text>> = [seen[0]]
+  for pieces in news.chunks_by(piece => piece.0) {
+    for (_, line) in pieces {
+      [from, _, _, to] = line.trim_suffix(".").words().list() else panic("four words")
+      at = believed.find_where(word => word == from) else panic("the reader never heard of it")
+      believed[at] = to
+    }
+
+    expect believed == seen[pieces[0].0]
+    learned.push_unique(believed)
+  }
+
+  var had = List<List<Text>>()
+  for words in seen { had.push_unique(words) }
+  expect learned == had
 }
 
 test "the descendant acts on the words that arrived" (seed: u64) {

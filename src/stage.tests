@@ -78,15 +78,19 @@ test "the warning is as large as the screen allows, and right at every size" {
   for season in [0, 30, history.last_season] { expect_warning(stage, scale, story, season) }
 }
 
-test "news is shown for twelve years or until there is more, in its vowels' present colors" {
-  (story, stage) = (History.invent(u64(each(0..3))), Stage.new(Sheet { ..usual, support: :ansi16 }))
-  entries = chronicle.entries(story)
-  for season in entries[0].season..=history.last_season by 5 {
-    fresh = entries.filter(entry => 0 <= season - entry.season < 4 * 12)
-    lines = Topic.all.filter_map(topic => {
-      chronicle.text_of((try fresh.last_where(entry => entry.topic == topic)).line)
-    })
+// Returns all the news on the topic from the last twelve years, except what a later season
+// replaced.
+fn news_to_see(entries: [Entry], season: Size, topic: Topic) -> Text {
+  fresh = entries.filter(entry => entry.topic == topic and 0 <= season - entry.season < 4 * 12)
+  newest = fresh.filter(entry => fresh.all(other => other.season <= entry.season))
+  newest.map(entry => chronicle.text_of(entry.line)).join(" ")
+}
 
+test "news is shown for twelve years or until there is more, in its vowels' present colors" {
+  story = History.invent(each(u64(0), 1, 2, 7))
+  (entries, stage) = (chronicle.entries(story), Stage.new(Sheet { ..usual, support: :ansi16 }))
+  for season in entries[0].season..=history.last_season by 5 {
+    lines = Topic.all.map(topic => news_to_see(entries, season, topic))
     rows = onlooker.cells(stage.draw(story, entries, season, ""))[21..]
     words = rows.flat_map(row => onlooker.read_words(row))
     expect words.map(word => word.text).join("") == lines.join("").replace(" ", "")
