@@ -7,10 +7,6 @@
 - **Whose color is "that vowel's color"?** It could be the word's own vowel, or the one whose old home
   it has entered. A word wears its own vowel's color, so that the eye can follow one cluster. The
   spelling already tells whose home it is in.
-- **Should the news report a word that changes for a year and changes back?** In about one history in
-  five, a diving vowel clips a third home, as when seed 2's FLY is FLU in year 127. The large warning
-  shows it, but the news doesn't, so where lines are only added it is never seen. Reporting it would
-  add two lines of news a year apart.
 
 ## Rules that must always hold
 1. A word changes exactly when its vowel crosses from one old home into another, and it is spelled
@@ -23,6 +19,7 @@
 7. The picture shows why a word changes. Each cluster and its name are where its vowel is, in that
    vowel's color, and a seam marks every border between two homes.
 8. After Ctrl-C, the terminal has its cursor and its usual colors.
+9. A reader of the news alone learns every spelling that the warning ever had, in order.
 
 ## Other rules that a user would notice
 - There are six vowels, all long. THE never changes, and wears no vowel's color.
@@ -30,7 +27,11 @@
 - A vowel that only passes through a home changes its word for as long as it is there.
 - With 256 colors, the ground of every home is gray, since there are no tints that dark.
 - A name that would touch another steps a row up or down. In a tiny picture it may be left out.
-- The large warning shows every waver at a border, but the news reports the crossing only once.
+- Every change of a word's spelling is news in its season, except in a waver: when the word's next
+  two changes take it back and then forward again, both within four years of the first, only the
+  first is news. The large warning shows them all.
+- When both words change in one season, the verb's news comes first. The screen shows the two
+  together, one sentence after the other.
 - A piece of news stays on the screen for twelve years, unless there is more on the same subject.
   When there is none about the vowels, the news about the words moves up a row.
 - The seed also picks the warning, one of eight in turn. A seed is any whole number from 0 to

@@ -14,8 +14,8 @@ pub data Entry { season: Size, topic: Topic, line: Line }
 
 pub const title = "THE THREE HUNDRED YEAR WARNING"
 
-// A word has stopped wavering this many seasons after it first crosses a border.
-const wavering_seasons = 16
+// A word wavers if it changes, changes back and changes forward again, all within this time.
+const wavering_seasons = 4 * history.seasons_per_year
 
 const ancestors: List<Text> = ["Old Maud", "Wise Osric", "Goody Prewitt", "Blind Hob", "Dame Edith"]
 
@@ -87,7 +87,8 @@ pub fn ending(story: History) -> List<Line> {
   ]
 }
 
-// Returns all the news of the three centuries, in order.
+// Returns all the news of the three centuries, in order. In one season, that of the vowels comes
+// first, then the verb's and then the noun's.
 pub fn entries(story: History) -> List<Entry> {
   var all = List<Entry>()
   for season, moment in story.seasons {
@@ -100,28 +101,62 @@ pub fn entries(story: History) -> List<Entry> {
   all.sorted_by(entry => entry.season)
 }
 
-// A word that wavers back and forth at a border is only news once, at its first crossing.
 fn respellings(story: History, word: Word) -> List<Entry> {
   spans = story.seasons.map(moment => spoken(word, moment.speech))
-  var news = List<Entry>(), told = spans[0]
-  for season in 1..spans.size {
-    heard = spans[season]
-    if heard.text == spans[season - 1].text or heard.text == told.text { continue }
+  seasons_with_news(spans.map(span => span.text)).map(season => Entry {
+    season,
+    topic: :words,
+    line: [spans[season - 1], plain(" wavers into "), spans[season], plain(".")],
+  })
+}
 
-    soon = spans[season..].first_items(wavering_seasons)
-    is_lapse = soon.any(later => later.text == told.text) and soon[soon.size - 1].text != heard.text
-    if is_lapse { continue }
-
-    news.push(Entry {
-      season,
-      topic: :words,
-      line: [told, plain(" wavers into "), heard, plain(".")],
-    })
-
-    told = heard
+// Given a word's spelling in each season, returns those in which it changes. A waver only counts
+// once, at its first change.
+fn seasons_with_news(spellings: [Text]) -> List<Size> {
+  // There is only news of a real change, and the word never has a spelling that is still untold.
+  claim every told in result {
+    0 < told < spellings.size and spellings[told] != spellings[told - 1]
   }
 
-  news
+  claim every season in 0..spellings.size { is_known(spellings, result, season) }
+
+  var seasons = List<Size>(), waver_ends = 0
+  for season in 1..spellings.size {
+    invariant every at in 0..spellings.size {
+      if at < season or at <= waver_ends { is_known(spellings, seasons, at) }
+    }
+
+    if season <= waver_ends or spellings[season] == spellings[season - 1] { continue }
+    seasons.push(season)
+    waver_ends = end_of_waver(spellings, season) else season
+  }
+
+  seasons
+}
+
+// This season's spelling is the first one, or that of a season up to this one which had news.
+spec fn is_known(spellings: [Text], with_news: [Size], season: Int) -> Bool {
+  spellings[season] == spellings[0]
+    or any told in with_news { told <= season and spellings[told] == spellings[season] }
+}
+
+// Returns the season in which the word comes forward again, if this change starts a waver.
+fn end_of_waver(spellings: [Text], first: Size) -> Size? {
+  // A waver brings no spelling but the two that its first change names.
+  claim if result is some(end) {
+    first < end < spellings.size and every at in first..end + 1 {
+      spellings[at] == spellings[first] or spellings[at] == spellings[first - 1]
+    }
+  }
+
+  back = try next_change(spellings, first)
+  forward = try next_change(spellings, back)
+  is_repeat = spellings[back] == spellings[first - 1] and spellings[forward] == spellings[first]
+  if is_repeat and forward - first <= wavering_seasons { forward } else { none }
+}
+
+fn next_change(spellings: [Text], season: Size) -> Size? {
+  season + try spellings[season..].find_where(later => later != spellings[season])
 }
 
 fn old_home(home: Vowel, visitor: Vowel) -> Text {

@@ -20,9 +20,9 @@ test "a waver at a border is news once, and a spelling that lasts is never left 
   for word in [story.warning.verb, story.warning.noun] {
     spellings = story.seasons.map(season => word.heard(season.speech).spelling)
     news = respellings(story, word)
-    for at in 1..news.size {
-      is_undone = news[at].line[2].text == news[at - 1].line[0].text
-      expect not is_undone or news[at].season - news[at - 1].season > 4 * 5
+    for at in 2..news.size {
+      is_repeat = text_of(news[at].line) == text_of(news[at - 2].line)
+      expect not is_repeat or news[at].season - news[at - 2].season > 4 * 4
     }
 
     for season in 4 * 5..spellings.size {
@@ -52,6 +52,30 @@ fn changes_to_tell(spellings: [Text]) -> List<Change> {
   }
 
   changes
+}
+
+// Each letter is a word's spelling for one season.
+fn news_in(letters: Str) -> List<Size> {
+  seasons_with_news(letters.char_list().map(letter => "{letter}"))
+}
+
+test news_in {
+  ""                    => []
+  "aaa"                 => []
+  "abab"                => [1]
+  "aba"                 => [1, 2]
+  "ababa"               => [1, 4]
+  "abcb"                => [1, 2, 3]
+  "abac"                => [1, 2, 3]
+  "abcbc"               => [1, 2]
+  "abbbbbbbbaaaaaaaab"  => [1]  // It comes forward again after exactly four years.
+  "abbbbbbbbaaaaaaaaab" => [1, 9, 18]
+}
+
+// Real histories only waver in a few ways, so this makes up others.
+test "the news agrees with the model, however a word changes" (stays: List<(u8, u8)>) {
+  spellings = stays.flat_map(((home, seasons)) => List.filled(1 + seasons % 12, "{home % 3}"))
+  expect seasons_with_news(spellings) == changes_to_tell(spellings).map(change => change.season)
 }
 
 // Returns the three words of the warning in each season.

@@ -78,7 +78,10 @@ fn news(story: History, entries: [Entry], season: Size) -> List<Line> {
   [latest(entries, season, :vowels), latest(entries, season, :words)]
 }
 
+// Both words can change at once, so one season may have two pieces of news on a topic.
 fn latest(entries: [Entry], season: Size, topic: Topic) -> Line {
-  entry = entries.last_where(each => each.topic == topic and each.season <= season) else return []
-  if season - entry.season < news_seasons { entry.line } else { [] }
+  last = entries.last_where(each => each.topic == topic and each.season <= season) else return []
+  if season - last.season >= news_seasons { return [] }
+  pieces = entries.filter(each => each.topic == topic and each.season == last.season)
+  pieces.map(piece => piece.line).join([plain(" ")])
 }
