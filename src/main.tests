@@ -225,6 +225,24 @@ test "the picture follows the size of the window" with scenarios {
   })
 }
 
+test "on a narrow screen, the opening and both hints are whole" with scenarios {
+  columns: tui.Dimension = each(30, 40, 50)
+  with_tool(() => {
+    process = start_command("0", has_terminal: true)
+    process.resize(columns, 24)
+    watch_for(1s)
+    opening = "All that the village owns is in one boat, on a rope good for 300 years. "
+      + "Old Maud leaves three words to be handed down: MIND THE BOAT."
+    expect screen(process, columns).words().list().join(" ").contains(opening)
+    expect screen(process, columns).contains("Enter pauses, s skips, q quits")
+
+    type_line(process, "")
+    expect screen(process, columns).words().list().join(" ").contains(opening)
+    expect screen(process, columns).contains("Paused. Press Enter to resume.")
+    process.signal(:kill)
+  })
+}
+
 test "the picture comes back whole after Ctrl-Z and fg" with scenarios {
   with_tool(() => {
     process = start_command("0", has_terminal: true)
