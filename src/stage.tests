@@ -98,6 +98,79 @@ test "news is shown for twelve years or until there is more, in its vowels' pres
   }
 }
 
+const hints: List<Text> = ["Enter pauses, s skips, q quits", "Paused. Press Enter to resume.", ""]
+
+// A row can end at any space or hyphen, so text is compared without its spaces.
+fn squeezed(text: Str) -> Text { text.words().list().join("") }
+
+// All that there is to read in this season has to be on the screen, under a mouth that hasn't
+// moved.
+fn expect_whole_text(stage: Stage, story: History, entries: [Entry], season: Size, hint: Str) {
+  rows = stage.draw(story, entries, season, hint).text().lines().map(row => Text(row))
+  years = rows.find_where(row => row.contains("Year ")) else panic("no years")
+  expect years == 1 + stage.mosaic_rows + if stage.scale is some(scale) { 3 * scale } else { 1 }
+  expect rows[years].words().get(1) == "{season / 4}"
+  expect rows[years].contains("time slows") == onlooker.is_tense(story.seasons[season].speech)
+  expect rows[years..].any(row => row.contains(hint))
+
+  sentences = if season < entries[0].season {
+    chronicle.opening(story).map(line => chronicle.text_of(line))
+  } else {
+    Topic.all.map(topic => news_to_see(entries, season, topic))
+  }
+
+  expect squeezed(rows[years..].join(" ")).ends_with(squeezed(sentences.join(" ")))
+}
+
+// Returns the news on the topic from the season that has the most to say, as if it came in
+// season 1.
+fn longest_news(entries: [Entry], topic: Topic) -> List<Entry> {
+  longest =
+    entries.max_by(entry => news_to_see(entries, entry.season, topic).size) else panic("no news")
+  entries
+    .filter(entry => entry.topic == topic and entry.season == longest.season)
+    .map(entry => Entry { ..entry, season: 1 })
+}
+
+test "from 30 columns up, every opening and each history's longest news are whole" {
+  set_time_limit(120s)
+
+  // These seeds pair each of the eight warnings with each of the five ancestors.
+  stories = List.filled_by(40, seed => History.invent(u64(seed)))
+  news = stories.map(story => {
+    entries = chronicle.entries(story)
+    Topic.all.flat_map(topic => longest_news(entries, topic))
+  })
+
+  for columns in 30..=80 {
+    stage = Stage.new(Sheet { columns, rows: 24, support: :plain })
+    for at, story in stories {
+      for season in [0, 30] {
+        expect_whole_text(stage, story, news[at], season, hints[at % 3])
+      }
+    }
+  }
+}
+
+test "on any screen of 30 by 24 or larger, no sentence is ever cut off" (
+  seed: u64,
+  more_columns: u8,
+  more_rows: u8,
+  first: u8,
+) {
+  story = History.invent(seed)
+  sheet = Sheet {
+    columns: 30 + Int(more_columns) % 150,
+    rows: 24 + more_rows % 30,
+    support: :plain,
+  }
+
+  (entries, stage) = (chronicle.entries(story), Stage.new(sheet))
+  for season in Int(first)..=history.last_season by 100 {
+    expect_whole_text(stage, story, entries, season, hints[season % 3])
+  }
+}
+
 test "the history is labeled as invented at every width that has room for it" {
   for columns in 27..90 {
     expect screen(7, 600, Sheet { columns, rows: 10, support: :plain })
