@@ -20,6 +20,7 @@
    vowel's color, and a seam marks every border between two homes.
 8. After Ctrl-C, the terminal has its cursor and its usual colors.
 9. A reader of the news alone learns every spelling that the warning ever had, in order.
+10. On a screen of 30 by 24 or larger, no sentence is cut off.
 
 ## Other rules that a user would notice
 - There are six vowels, all long. THE never changes, and wears no vowel's color.
@@ -36,6 +37,8 @@
   When there is none about the vowels, the news about the words moves up a row.
 - The seed also picks the warning, one of eight in turn. A seed is any whole number from 0 to
   2^64 - 1, and the one after the last is 0. A random one is below 10,000.
+- Below 51 columns the hint has a row of its own, under the years. The mouth gives up the rows that
+  the text needs, and keeps one size and place for as long as the window does.
 - If the screen is too narrow for the label with its seed, the heading only says "invented".
 - Every history has at least four flights and one or two mergers. Each word goes through at least
   three spellings, though one of them may end as it began.

@@ -7,6 +7,7 @@ import ./history { History }
 import ./pace
 import ./projector { Projector }
 import ./scroll { Sheet }
+import ./stage { paused_hint, playing_hint }
 import ./viewer { Command, Viewer }
 
 const time_to_read_opening = 6s
@@ -15,8 +16,6 @@ const time_to_tidy_up = 2s
 const usual_columns = 80
 const usual_rows = 24
 
-const playing_hint = "Enter pauses, s skips, q quits"
-const paused_hint = "Paused. Press Enter to resume."
 const question = "Enter for another history, a number for that seed, a for again, or q to quit."
 
 const colors_off = "\u{1b}[0m"

@@ -10,20 +10,37 @@ import ./scroll { Sheet }
 import ./speech { Speech }
 
 const news_seasons = 48  // News stays up this long, unless there is more.
-const widest_news = 80
+
+pub const playing_hint = "Enter pauses, s skips, q quits"
+pub const paused_hint = "Paused. Press Enter to resume."
+
+const slow_note = " time slows "
+
+// A screen that is narrower than this gives the hint a row of its own, under the years.
+const columns_for_years_and_hint =
+  "Year 300 ".size + slow_note.size + max(playing_hint.size, paused_hint.size)
 
 // `scale` is the size of the warning's tiles, or none if there is only room for ordinary text.
 pub type Stage { pub readonly sheet: Sheet, scale: Size?, mosaic: Mosaic, mosaic_rows: Size }
 
-// The sheet's last row is left free, to type on.
+// The layout depends on nothing but the sheet, whose last row is left free, to type on.
 pub fn Stage.new(sheet: Sheet) -> Stage {
   scale = scale_for(sheet)
   warning_rows = if scale is some(size) { lettering.height(size) } else { 1 }
-  news_rows = if sheet.columns >= widest_news { 2 } else { 4 }
+  hint_rows = if has_hint_row(sheet) { 1 } else { 0 }
 
   // The other three are for the title, the years and typing.
-  mosaic_rows = max(sheet.rows - warning_rows - news_rows - 3, 0)
+  mosaic_rows = max(sheet.rows - warning_rows - hint_rows - news_rows(sheet.columns) - 3, 0)
   Stage { sheet, scale, mosaic: Mosaic.new(sheet.columns, mosaic_rows, sheet.support), mosaic_rows }
+}
+
+fn has_hint_row(sheet: Sheet) -> Bool { sheet.columns < columns_for_years_and_hint }
+
+// From 30 columns up, this is room for any opening and any news, once they are wrapped.
+table news_rows(columns: Size) -> Size {
+  0..=37  => 6
+  38..=79 => 4
+  else    => 2
 }
 
 fn scale_for(sheet: Sheet) -> Size? {
@@ -40,10 +57,10 @@ pub fn Stage.draw(self, story: History, entries: [Entry], season: Size, hint: St
 
   warning = @runs(chronicle.warning_line(story.warning, now), now)
   large = if @scale is some(scale) { lettering.enlarge(warning, scale) } else { [warning] }
-  years = @runs(@years(story, season, hint), now)
+  status = @status(story, season, hint).map(line => @runs(line, now))
   wrapped =
     news(story, entries, season).flat_map(line => tui.wrap(@runs(line, now), @sheet.columns))
-  for at, row in large + [years] + wrapped { @put_centered(edit frame, 1 + @mosaic_rows + at, row) }
+  for at, row in large + status + wrapped { @put_centered(edit frame, 1 + @mosaic_rows + at, row) }
 
   frame
 }
@@ -64,10 +81,16 @@ fn Stage.heading(self, story: History) -> Line {
   [gold(chronicle.title), faint("  {label}")]
 }
 
+// Returns the years and the hint, in one row or two.
+fn Stage.status(self, story: History, season: Size, hint: Str) -> List<Line> {
+  if not has_hint_row(@sheet) { return [@years(story, season, hint)] }
+  [@years(story, season, ""), [faint(hint)]]
+}
+
 fn Stage.years(self, story: History, season: Size, hint: Str) -> Line {
   year = "Year {"{history.year_of(season)}".pad_start(3)} "
   is_slow = pace.has_near_collision(story.seasons[season].speech)
-  note = if is_slow { " time slows " } else { "            " }
+  note = if is_slow { Text(slow_note) } else { " ".repeat(slow_note.size) }
   length = max(@sheet.columns - 2 - year.size - note.size - hint.size, 0)
   passed = length * season / history.last_season
   [gold(year + "━".repeat(passed)), faint("─".repeat(length - passed)), plain(note), faint(hint)]

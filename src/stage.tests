@@ -98,7 +98,7 @@ test "news is shown for twelve years or until there is more, in its vowels' pres
   }
 }
 
-const hints: List<Text> = ["Enter pauses, s skips, q quits", "Paused. Press Enter to resume.", ""]
+const hints: List<Text> = [playing_hint, paused_hint, ""]
 
 // A row can end at any space or hyphen, so text is compared without its spaces.
 fn squeezed(text: Str) -> Text { text.words().list().join("") }
