@@ -35,6 +35,11 @@ test "when both words change in one season, the screen has the news of both" {
   expect lines[22] == "KNOW wavers into NEW. LOW wavers into LOO."
 }
 
+test "late in year 57 of seed 2, the news about words is under a blank row" {
+  lines = screen(2, 57 * 4 + 3, usual).text().lines().map(line => Text(line.trim()))
+  expect lines[21..23] == ["", "SUE wavers into SIGH."]
+}
+
 test "each word on the screen is spelled for its home, in the color of its cluster" (
   seed: u64,
   at: u16,
