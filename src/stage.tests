@@ -176,6 +176,41 @@ test "on any screen of 30 by 24 or larger, no sentence is ever cut off" (
   }
 }
 
+// The news about words has to start on one row, with only the news about vowels, if any, above it.
+fn expect_steady_news(story: History, sheet: Sheet) {
+  (entries, stage) = (chronicle.entries(story), Stage.new(sheet))
+  var starts = Set<Int>()
+
+  // The news only changes when a piece of it comes or goes.
+  for season in entries.flat_map(
+    entry => [entry.season, min(entry.season + 4 * 12, 1200)].map(at => at)
+  ) {
+    if news_to_see(entries, season, :words).is_empty() { continue }
+    rows = stage.draw(story, entries, season, "").text().lines().map(row => Text(row))
+    years = rows.find_where(row => row.contains("Year ")) else panic("no years")
+    start = rows.find_where(row => row.contains(" wavers into")) else panic("no news of words")
+    expect squeezed(rows[years + 1..start].join(" "))
+      == squeezed(news_to_see(entries, season, :vowels))
+    starts.add(start)
+  }
+
+  expect starts.size == 1
+}
+
+test "the news about words keeps its row, on each side of every change in the layout" {
+  columns = each(24, 30, 37, 38, 41, 42, 50, 51, 79, 80)
+  expect_steady_news(History.invent(2), Sheet { columns, rows: 24, support: :plain })
+}
+
+test "at any size of window, the news about words always starts on the same row" (
+  seed: u64,
+  more_columns: u8,
+  more_rows: u8,
+) {
+  (columns, rows) = (24 + more_columns % 80, 12 + more_rows % 20)
+  expect_steady_news(History.invent(seed), Sheet { columns, rows, support: :plain })
+}
+
 test "the history is labeled as invented at every width that has room for it" {
   for columns in 27..90 {
     expect screen(7, 600, Sheet { columns, rows: 10, support: :plain })
