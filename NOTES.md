@@ -34,7 +34,8 @@
 - When both words change in one season, the verb's news comes first. The screen shows the two
   together, one sentence after the other.
 - A piece of news stays on the screen for twelve years, unless there is more on the same subject.
-  When there is none about the vowels, the news about the words moves up a row.
+  At a given size of window, the news about words always starts on the same row. When there is none
+  about the vowels, its place is blank.
 - The seed also picks the warning, one of eight in turn. A seed is any whole number from 0 to
   2^64 - 1, and the one after the last is 0. A random one is below 10,000.
 - Below 51 columns the hint has a row of its own, under the years. The mouth gives up the rows that

@@ -43,6 +43,13 @@ table news_rows(columns: Size) -> Size {
   else    => 2
 }
 
+// The news about vowels has this many of those rows, and the news about words starts under them.
+table vowel_news_rows(columns: Size) -> Size {
+  0..=29  => 3
+  30..=41 => 2
+  else    => 1
+}
+
 fn scale_for(sheet: Sheet) -> Size? {
   if sheet.columns >= 160 and sheet.rows >= 48 { return 2 }
   if sheet.columns >= 80 and sheet.rows >= 22 { 1 } else { none }
@@ -58,15 +65,18 @@ pub fn Stage.draw(self, story: History, entries: [Entry], season: Size, hint: St
   warning = @runs(chronicle.warning_line(story.warning, now), now)
   large = if @scale is some(scale) { lettering.enlarge(warning, scale) } else { [warning] }
   status = @status(story, season, hint).map(line => @runs(line, now))
-  wrapped =
-    news(story, entries, season).flat_map(line => tui.wrap(@runs(line, now), @sheet.columns))
-  for at, row in large + status + wrapped { @put_centered(edit frame, 1 + @mosaic_rows + at, row) }
+  news = @news(story, entries, season)
+  for at, row in large + status + news { @put_centered(edit frame, 1 + @mosaic_rows + at, row) }
 
   frame
 }
 
 fn Stage.runs(self, line: [Span], now: Speech) -> List<tui.Run> {
   palette.runs(line, now, @sheet.support)
+}
+
+fn Stage.wrap(self, line: [Span], now: Speech) -> List<List<tui.Run>> {
+  tui.wrap(@runs(line, now), @sheet.columns)
 }
 
 fn Stage.put_centered(self, edit frame: tui.Frame, row: Int, runs: [tui.Run]) {
@@ -96,9 +106,16 @@ fn Stage.years(self, story: History, season: Size, hint: Str) -> Line {
   [gold(year + "━".repeat(passed)), faint("─".repeat(length - passed)), plain(note), faint(hint)]
 }
 
-fn news(story: History, entries: [Entry], season: Size) -> List<Line> {
-  if season < entries[0].season { return chronicle.opening(story) }
-  [latest(entries, season, :vowels), latest(entries, season, :words)]
+// Returns the rows of the latest news, or of the opening until there is some.
+fn Stage.news(self, story: History, entries: [Entry], season: Size) -> List<List<tui.Run>> {
+  now = story.seasons[season].speech
+  if season < entries[0].season {
+    return chronicle.opening(story).flat_map(line => @wrap(line, now))
+  }
+
+  of_vowels = @wrap(latest(entries, season, :vowels), now)
+  List.filled_by(vowel_news_rows(@sheet.columns), row => of_vowels.get(row) else [])
+    + @wrap(latest(entries, season, :words), now)
 }
 
 // Both words can change at once, so one season may have two pieces of news on a topic.
