@@ -225,6 +225,52 @@ test "the picture follows the size of the window" with scenarios {
   })
 }
 
+fn expect_silence(process: HostProcess, time: Duration) {
+  before = process.terminal_output().size
+  watch_for(time)
+  expect process.terminal_output().size == before
+}
+
+test "a paused picture follows the window, and is still before and after" with scenarios {
+  with_tool(() => {
+    process = start_command("0", has_terminal: true)
+    while not process.terminal_output().contains("Year  20") { watch_for(50ms) }
+    type_line(process, "")
+    expect_silence(process, 3s)
+
+    process.resize(120, 40)
+    watch_for(1s)
+    lines = screen(process, 120, 40).lines().map(line => Text(line))
+    expect lines[1].size == 120 and lines[36].contains("Year  20") and lines[36].contains("Paused.")
+    expect_silence(process, 1m)
+
+    before = process.terminal_output().size
+    type_line(process, "")
+    watch_for(600ms)
+    after = process.terminal_output()[before..]
+    expect after.contains("Year  21") and not after.contains("Year  25")
+    process.signal(:kill)
+  })
+}
+
+test "the opening follows the window, and the years still start at the sixth second"
+    with scenarios {
+  with_tool(() => {
+    process = start_command("0", has_terminal: true)
+    watch_for(2s)
+    process.resize(100, 30)
+    watch_for(1s)
+    lines = screen(process, 100, 30).lines().map(line => Text(line))
+    expect lines[1].size == 100 and lines[26].contains("Year   0")
+    expect lines[28].contains("Old Maud leaves three words")
+
+    expect_silence(process, 2900ms)
+    watch_for(400ms)
+    expect screen(process, 100, 30).contains("Year   1")
+    process.signal(:kill)
+  })
+}
+
 test "on a narrow screen, the opening and both hints are whole" with scenarios {
   columns: tui.Dimension = each(30, 40, 50)
   with_tool(() => {
