@@ -11,7 +11,7 @@ import ./history { History }
 import ./onlooker
 import ./palette
 import ./scroll { Sheet }
-import ./stage { Stage }
+import ./stage { Stage, paused_hint, playing_hint }
 
 fn with_tool(scene: fn()) { scenarios.run(main, autostart: false, scene) }
 
@@ -267,6 +267,109 @@ test "the opening follows the window, and the years still start at the sixth sec
     expect_silence(process, 2900ms)
     watch_for(400ms)
     expect screen(process, 100, 30).contains("Year   1")
+    process.signal(:kill)
+  })
+}
+
+// Each way in which time can stand still.
+type Standstill = year_0 | year_0_without_input | paused_in_year_0 | paused_later
+
+// Returns the season that it stands still in, and the hint that is shown.
+fn bring_to(standstill: Standstill, process: HostProcess) -> (Size, Text) {
+  match standstill {
+    :year_0 => (0, playing_hint)
+    :year_0_without_input => {
+      process.close_input()
+      (0, "")
+    }
+    :paused_in_year_0 => {
+      type_line(process, "")
+      (0, paused_hint)
+    }
+    :paused_later => {
+      watch_for(6125ms)
+      type_line(process, "")
+      (3, paused_hint)
+    }
+  }
+}
+
+// The window is given this size, after a delay in milliseconds.
+data Resize { delay: u8, columns: u8, rows: u8 }
+type Resizes = List<Resize> where 1 <= it.size <= 4
+
+test "whenever time stands still, the picture has the window's size within a second" (
+  standstill: Standstill,
+  resizes: Resizes,
+) with scenarios {
+  sim.set_max_delay(0ms)  // Otherwise a pause might come a season early.
+  story = History.invent(0)
+  with_tool(() => {
+    process = start_command("0", has_terminal: true)
+    (season, hint) = bring_to(standstill, process)
+    for resize in resizes {
+      (columns, rows) = (10 + Int(resize.columns) % 120, 5 + Int(resize.rows) % 40)
+      watch_for(Duration.from_ms(resize.delay))
+      process.resize(columns, rows)
+      watch_for(1s)
+
+      stage = Stage.new(Sheet { columns, rows, support: :ansi16 })
+      expect onlooker.terminal_after(process.terminal_output(), columns, rows).runs()[..rows - 1]
+        == stage.draw(story, chronicle.entries(story), season, hint).runs()
+    }
+
+    is_paused = standstill is :paused_in_year_0 | :paused_later
+    expect_silence(process, if is_paused { 10s } else { 500ms })
+    process.signal(:kill)
+  })
+}
+
+test "a half-typed command still works after the window is resized" with scenarios {
+  standstill = each(Standstill.year_0, :paused_in_year_0, :paused_later)
+  with_tool(() => {
+    process = start_command("0", has_terminal: true)
+    _ = bring_to(standstill, process)
+    process.type_text("4")
+    process.resize(100, 30)
+    watch_for(1s)
+    type_line(process, "2")
+    expect screen(process, 100, 30).contains("seed 42")
+    process.signal(:kill)
+  })
+}
+
+test "with --scroll, resizing prints nothing" with scenarios {
+  standstill = each(Standstill.all)
+  with_tool(() => {
+    process = start_command("0 --scroll", has_terminal: true)
+    watch_for(10ms)
+    _ = bring_to(standstill, process)
+    process.resize(60, 30)
+    expect_silence(process, 3s)
+    process.signal(:kill)
+  })
+}
+
+test "a signal ends it at once, even while time stands still" with scenarios {
+  (standstill, arguments) = (each(Standstill.all), each("0", "0 --scroll"))
+  with_tool(() => {
+    process = start_command(arguments, has_terminal: true)
+    _ = bring_to(standstill, process)
+    watch_for(1s)
+    process.signal(:int)
+    expect process.wait_for_exit(10ms) == Int(SignalKind.int.exit_code())
+    expect is_fit_for_a_shell(process.terminal_output())
+  })
+}
+
+test "the end of the input ends a pause" with scenarios {
+  with_tool(() => {
+    process = start_command("0", has_terminal: true)
+    type_line(process, "")
+    watch_for(1m)
+    process.close_input()
+    watch_for(1s)
+    expect process.terminal_output().contains("Year   1")
     process.signal(:kill)
   })
 }
