@@ -45,7 +45,10 @@
   three spellings, though one of them may end as it began.
 - Year 0 stays up for six seconds, so that the opening can be read.
 - If something else moves the screen, as Ctrl-Z and `fg` do, the picture is whole again within two
-  of its years. It isn't redrawn while time stands still, in year 0 or a pause.
+  of its years. That waits while time stands still, in year 0 or a pause.
+- In a pause or in year 0, a resized window is drawn again within a second, showing the same season.
+  The pause goes on, and year 0 gets no longer. A half-typed command still works, though it is no
+  longer shown. While the size doesn't change, a paused screen prints nothing.
 - A line that isn't a command is ignored, except that it ends a pause. While the ending is being
   told, Enter brings its next line.
 - Piped input never interrupts a history: its lines are read as each one ends. The program quits

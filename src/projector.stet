@@ -33,6 +33,9 @@ pub fn recover_cursor(sheet: Sheet) -> Text { "{go_to_row(sheet.rows)}{show_curs
 // Call this when something else has been printed, such as a line that the viewer typed.
 pub fn Projector.forget_screen(edit self) { @shown.clear() }
 
+// Returns false if the window has changed since the last picture.
+pub fn Projector.fits(self, sheet: Sheet) -> Bool { sheet == @stage.sheet }
+
 // Returns what to print to show this season. The cursor ends up on the last row.
 pub fn Projector.show(
   edit self,
@@ -42,7 +45,7 @@ pub fn Projector.show(
   hint: Str,
   sheet: Sheet,
 ) -> Text {
-  if sheet != @stage.sheet { self = Projector.new(sheet) }
+  if not @fits(sheet) { self = Projector.new(sheet) }
   rows = @stage.draw(story, entries, season, hint).runs()
   lines = rows.map(
     row => tui.format_runs(row, sheet.support) + " ".repeat(sheet.columns - tui.row_width(row))

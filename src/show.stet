@@ -1,6 +1,7 @@
 // Tells histories in real time on a terminal, or all at once anywhere else.
 import io
 import sockets
+import tasks
 import terminal
 import ./chronicle { Entry }
 import ./history { History }
@@ -13,6 +14,7 @@ import ./viewer { Command, Viewer }
 const time_to_read_opening = 6s
 const time_to_read_line = 2500ms
 const time_to_tidy_up = 2s
+const time_between_size_checks = 250ms
 const usual_columns = 80
 const usual_rows = 24
 
@@ -113,11 +115,11 @@ fn Show.play_season(edit self, edit telling: Telling, season: Size) -> Choice? {
   if telling.is_hurried { return none }
 
   // A line that isn't a command doesn't cut the season short, but it does push the picture up.
-  var command = try @viewer.listen_until(deadline)
+  var command = try @hold(edit telling, season, hint, deadline)
   while command == :unknown {
     telling.forget_screen()
     @project(edit telling, season, hint)
-    command = try @viewer.listen_until(deadline)
+    command = try @hold(edit telling, season, hint, deadline)
   }
 
   if command == :enter { command = try @pause(edit telling, season) }
@@ -138,7 +140,27 @@ fn Show.pause(edit self, edit telling: Telling, season: Size) -> Command? {
   }
 
   @project(edit telling, season, paused_hint)
-  @viewer.ask()
+  @hold(edit telling, season, paused_hint, deadline: none)
+}
+
+// Keeps a season on the screen, at the window's size, until a line is typed or the deadline comes.
+// With no deadline, it gives up when the input ends.
+fn Show.hold(
+  edit self,
+  edit telling: Telling,
+  season: Size,
+  hint: Str,
+  deadline: MonotonicTime?,
+) -> Command? {
+  loop {
+    next_check = Clock.monotonic() + time_between_size_checks
+    if deadline is some(end) and end <= next_check { return @viewer.listen_until(end) }
+    if @viewer.listen_until(next_check) is some(command) { return command }
+    if tasks.is_canceled() or (deadline is none and not @viewer.can_interrupt()) { return none }
+    if telling.medium is :film(film) and not film.fits(@sheet()) {
+      @project(edit telling, season, hint)
+    }
+  }
 }
 
 fn Show.project(self, edit telling: Telling, season: Size, hint: Str) {

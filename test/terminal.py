@@ -3,10 +3,14 @@
 import fcntl, os, pty, re, select, signal, struct, termios, time
 
 
+def resize(terminal, columns, rows):
+    fcntl.ioctl(terminal, termios.TIOCSWINSZ, struct.pack("HHHH", rows, columns, 0, 0))
+
+
 def start(*arguments):
     pid, terminal = pty.fork()
     if pid == 0:
-        fcntl.ioctl(0, termios.TIOCSWINSZ, struct.pack("HHHH", 120, 400, 0, 0))
+        resize(0, 400, 120)
         settings = {"TERM": "xterm-256color", "COLORTERM": "truecolor"}
         os.execve(os.environ["PROGRAM"], ["warning", *arguments], settings)
     return pid, terminal
@@ -41,7 +45,10 @@ read_until(terminal, "time slows")
 assert termios.tcgetattr(terminal)[3] & termios.ICANON, "it has to read whole lines"
 os.write(terminal, b"\n")
 read_until(terminal, "Paused.")
-os.write(terminal, b"s\n")
+os.write(terminal, b"sk")  # A half-typed command has to outlast the redrawing of a paused picture.
+resize(terminal, 300, 100)
+read_until(terminal, "Paused.")
+os.write(terminal, b"ip\n")
 read_until(terminal, "or q to quit.")
 os.write(terminal, b"q\n")
 assert exit_code(pid, terminal) == 0
