@@ -192,7 +192,8 @@ fn expect_names(mosaic: Mosaic, story: History, season: Size) {
   homes = Vowel.all.map(home => home.label.lower_ascii())
   for (name, _) in seen { expect names.has(name) or homes.has(name) }
 
-  if mosaic.columns < 40 or mosaic.rows < 10 { return }
+  is_tiny = (mosaic.columns < 40 or mosaic.rows < 10) and (mosaic.columns < 30 or mosaic.rows < 13)
+  if is_tiny { return }
   for at, vowel in now.survivors() {
     own_row = now.place(vowel).y * mosaic.rows / 400
     expect seen.any(((name, row)) => name == names[at] and (row - own_row).abs() <= 1)
@@ -200,7 +201,7 @@ fn expect_names(mosaic: Mosaic, story: History, season: Size) {
 }
 
 test "no name is garbled or lost in any near collision" {
-  (story, (columns, rows)) = (History.invent(u64(each(0..8))), each((80, 16), (40, 10)))
+  (story, (columns, rows)) = (History.invent(u64(each(0..8))), each((80, 16), (40, 10), (30, 13)))
   mosaic = faceless(columns, rows)
   for season, moment in story.seasons {
     if onlooker.is_tense(moment.speech) { expect_names(mosaic, story, season) }
