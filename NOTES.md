@@ -1,17 +1,12 @@
 # Notes
 
 ## Open questions about the spec
-- **How does a program that "reads and prints whole lines" flicker and tick?** On a terminal it prints
-  whole lines over the last ones. It never takes over the keyboard, so a command is a line. Anywhere
-  else, it only ever adds lines.
-- **Whose color is "that vowel's color"?** It could be the word's own vowel, or the one whose old home
-  it has entered. A word wears its own vowel's color, so that the eye can follow one cluster. The
-  spelling already tells whose home it is in.
+None.
 
 ## Rules that must always hold
 1. A word changes exactly when its vowel crosses from one old home into another, and it is spelled
    for the home that the vowel is in.
-2. A word always wears its vowel's color.
+2. A word always wears its own vowel's color, or after a merger that of the vowel that swallowed it.
 3. Vowels that merge never part again.
 4. Time slows at each near collision, and only then.
 5. The descendant never receives the warning that was sent, and acts on the words that did arrive.
@@ -23,6 +18,9 @@
 10. On a screen of 30 by 24 or larger, no sentence is cut off.
 
 ## Other rules that a user would notice
+- On a terminal it prints whole lines over the last ones, and a command is a line. With `--scroll`
+  or in a pipe, it only ever adds lines.
+- Ctrl-Z may leave the cursor hidden until `fg`, since the program has no right to send signals.
 - There are six vowels, all long. THE never changes, and wears no vowel's color.
 - A vowel that comes back to its own old home gets its word's first spelling back.
 - A vowel that only passes through a home changes its word for as long as it is there.
