@@ -279,7 +279,11 @@ fn bring_to(standstill: Standstill, process: HostProcess) -> (Size, Text) {
   match standstill {
     :year_0 => (0, playing_hint)
     :year_0_without_input => {
+      // The first picture has the hint, which only goes when it is drawn again.
+      watch_for(10ms)
       process.close_input()
+      process.resize(81, 24)
+      watch_for(300ms)
       (0, "")
     }
     :paused_in_year_0 => {
