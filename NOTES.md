@@ -16,6 +16,10 @@ None.
 8. After Ctrl-C, the terminal has its cursor and its usual colors.
 9. A reader of the news alone learns every spelling that the warning ever had, in order.
 10. On a screen of 30 by 24 or larger, no sentence is cut off.
+11. However the viewer reaches a season, it shows the same mouth, words, colors and news as when it
+    is watched straight through. Moving never changes what happens next.
+12. A word's trail runs from the word that was sent to the word that arrived, and each of its steps
+    is in the news of that year.
 
 ## Other rules that a user would notice
 - On a terminal it prints whole lines over the last ones, and a command is a line. With `--scroll`
@@ -36,8 +40,9 @@ None.
   about the vowels, its place is blank.
 - The seed also picks the warning, one of eight in turn. A seed is any whole number from 0 to
   2^64 - 1, and the one after the last is 0. A random one is below 10,000.
-- Below 51 columns the hint has a row of its own, under the years. The mouth gives up the rows that
-  the text needs, and keeps one size and place for as long as the window does.
+- Both hints and the last question name the commands that move through time. Below 66 columns the
+  hint has a row of its own, under the years, and below 45 it only gives their letters. The mouth
+  gives up the rows that the text needs, and keeps one size and place for as long as the window does.
 - If the screen is too narrow for the label with its seed, the heading only says "invented".
 - Every history has at least four flights and one or two mergers. Each word goes through at least
   three spellings, though one of them may end as it began.
@@ -47,10 +52,24 @@ None.
 - In a pause or in year 0, a resized window is drawn again within a second, showing the same season.
   The pause goes on, and year 0 gets no longer. A half-typed command still works, though it is no
   longer shown. While the size doesn't change, a paused screen prints nothing.
-- A line that isn't a command is ignored, except that it ends a pause. While the ending is being
-  told, Enter brings its next line.
-- Piped input never interrupts a history: its lines are read as each one ends. The program quits
-  when it has no more.
+- A line that isn't a command is ignored, and doesn't end a pause. `y`, `y 301` and `y -1` aren't
+  commands. While the ending is being told, Enter brings its next line.
+- A move works at any time, and the ending and the last question count as year 300. It leaves the
+  history paused. Enter plays on at the usual pace, even after an `s`, and the ending is told again.
+- Where lines are only added, a move prints that season's own news and its mouth, once.
+- Piped input never interrupts a history: its lines are read as each one ends, and at once after a
+  move. The program quits when it has no more. At a terminal, the end of the input ends a pause.
+- Before its closing line, the ending has each word's trail, the verb's first. It gives each
+  spelling in the word's news that lasted: the word's next news is at least ten years later, by the
+  printed years, or there is none. One that repeats the spelling before it in the sentence is left
+  out, and if none remains, the word "held on". All of them wear the word's last color.
+- Where the screen is redrawn, the ending has a screen of its own: the heading, the warning as large
+  as it was, a line every two and a half seconds, and then the question. The deed stands out most.
+  Lines keep their places, nothing scrolls, and no word is broken, even at a hyphen. The mouth is
+  whole or absent. A resized window is drawn again within a second, also at the question.
+- From 80 by 24 up, that screen has all of the ending at once. From 30 by 24 up it does too, except
+  that both trails are left out if they don't fit.
+- In a picture made of characters, a spark is `*` or `x`, and `+` only joins names.
 - If only the output is redirected, the program tells one history and asks nothing.
 - Where lines are only added, the mouth is drawn at the start, at the end, and whenever the vowel of
   one of the words crowds another.
