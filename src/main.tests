@@ -63,7 +63,7 @@ test "in seed 2, a word that changes for a year is news both ways" with scenario
   ]
 
   with_tool(() => {
-    expect_story(2, lines, "9356a343dda3b2d13867cda9970bf3a72afa1ad9b0c96e20b3bacd7e965d59f3")
+    expect_story(2, lines, "a731640b74ff508e17524698fcaf5eac785b8522f0624cd5b8c24bec25080d7c")
   })
 }
 
@@ -76,14 +76,14 @@ test "in seed 7, both words change at once, and the verb's news comes first" wit
   ]
 
   with_tool(() => {
-    expect_story(7, lines, "ad0175aa28ff067c3c7dd60bc90bd84074beae747bc74d4e48ad8e3e2460246c")
+    expect_story(7, lines, "06ffb0f3814d1a1cb2c84ce3fbae93b56ba2c8eb8c18606e47801d58125333da")
   })
 }
 
 test "in seed 0, BOAT wavers into BOOT, back and forward again, and is news once" with scenarios {
   lines: List<Text> = ["Year   6  MIND THE BOOT      BOAT wavers into BOOT."]
   with_tool(() => {
-    expect_story(0, lines, "d4e6a079d63eb6c145bce3d02fe81b0ab758982b7787226ada080fea89e21d16")
+    expect_story(0, lines, "d80c6fa74a2a70f82d2651cac3e5c69551ccf7cc2c6528c0eb388c6fed35394c")
   })
 }
 

@@ -217,7 +217,7 @@ fn Scene.character(self, spot: Spot, support: ColorSupport) -> (Str, tui.Style) 
     :border => (".", tui.Style { dim: true })
     :trail(vowel) => (",", tui.Style { color: palette.color_of(vowel, support) })
     :spark(vowel) => (
-      ["*", "+", "x"][noise(@season, spot.grain) % 3],
+      ["*", "*", "x"][noise(@season, spot.grain) % 3],  // A + could pass for part of a name.
       tui.Style { color: palette.color_of(vowel, support) },
     )
     :cluster(vowel, _) => ("@", tui.Style { color: palette.color_of(vowel, support), bold: true })

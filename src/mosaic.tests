@@ -32,6 +32,14 @@ test "tiles flicker while vowels nearly collide, and at no other time" {
   }
 }
 
+test "the only plus signs are those that join the names of merged vowels" {
+  (story, mosaic) = (History.invent(each(u64(0), 49)), Mosaic.new(80, 20, :plain))
+  for season in 0..history.last_season by 4 {
+    mergers = 6 - story.seasons[season].speech.survivors().size
+    expect mosaic.draw(story, season).text().count("+") == mergers
+  }
+}
+
 test "the flickering tiles change from one season to the next" {
   scene = Scene.new(History.invent(0), 30)
   next = Scene { ..scene, season: 31 }
