@@ -17,6 +17,9 @@ pub const title = "THE THREE HUNDRED YEAR WARNING"
 // A word wavers if it changes, changes back and changes forward again, all within this time.
 const wavering_seasons = 4 * history.seasons_per_year
 
+// A spelling has lasted if its word has no more news for this long, going by the printed years.
+const lasting_years = 10
+
 const ancestors: List<Text> = ["Old Maud", "Wise Osric", "Goody Prewitt", "Blind Hob", "Dame Edith"]
 
 const keepers: List<Text> = [
@@ -81,6 +84,8 @@ pub fn ending(story: History) -> List<Line> {
     [gold("Solemnly, she {warning.deed(now)}")],
     [plain(warning.noun.reading(now).sequel)],
     [plain(warning.disaster)],
+    trail(story, warning.verb),
+    trail(story, warning.noun),
     [faint("{name_from(ancestors, story)} had said ")]
       + warning_line(warning, Speech.first())
       + [faint(". This was {label(story)}.")],
@@ -157,6 +162,39 @@ fn end_of_waver(spellings: [Text], first: Size) -> Size? {
 
 fn next_change(spellings: [Text], season: Size) -> Size? {
   season + try spellings[season..].find_where(later => later != spellings[season])
+}
+
+// Returns a sentence such as "BOAT became BOOT in 6, BEAT in 78.", in the word's last color.
+fn trail(story: History, word: Word) -> Line {
+  spellings = story.seasons.map(moment => word.heard(moment.speech).spelling)
+  describe_trail(spellings, spoken(word, story.last_speech()).ink)
+}
+
+fn describe_trail(spellings: [Text], ink: Ink) -> Line {
+  steps = seasons_in_trail(spellings)
+  var line: Line = [Span { text: spellings[0], ink }]
+  for at, season in steps {
+    line.push(plain(if at == 0 { " became " } else { ", " }))
+    line.push(Span { text: spellings[season], ink })
+    line.push(plain(" in {history.year_of(season)}"))
+  }
+
+  line.push(plain(if steps.is_empty() { " held on." } else { "." }))
+  line
+}
+
+// Given a word's spelling in each season, returns those whose news brought one that lasted, except
+// where that only repeats the step before.
+fn seasons_in_trail(spellings: [Text]) -> List<Size> {
+  news = seasons_with_news(spellings)
+  var steps = List<Size>()
+  for at, season in news {
+    is_brief = news.get(at + 1) is some(next)
+      and history.year_of(next) - history.year_of(season) < lasting_years
+    if not is_brief and spellings[season] != spellings[steps.last() else 0] { steps.push(season) }
+  }
+
+  steps
 }
 
 fn old_home(home: Vowel, visitor: Vowel) -> Text {

@@ -136,7 +136,74 @@ test "the descendant acts on the words that arrived" (seed: u64) {
   expect lines[0].ends_with(": {verb} THE {noun}.")
   expect lines[1] == "Solemnly, she " + deed.sense.replace("_", thing.sense)
   expect lines[2] == thing.sequel
-  expect lines[4].ends_with("This was an invented history, seed {seed}.")
+  expect lines[6].ends_with("This was an invented history, seed {seed}.")
+}
+
+// Each pair is a spelling, and the number of seasons for which the word keeps it.
+fn trail_of(stays: [(Str, Int)]) -> Text {
+  spellings = stays.flat_map(((spelling, seasons)) => List.filled(seasons, Text(spelling)))
+  text_of(describe_trail(spellings, :plain))
+}
+
+test "a trail leaves out a spelling that didn't last, and one that repeats the step before" {
+  expect trail_of([("A", 9)]) == "A held on."
+  expect trail_of([("A", 4), ("B", 9), ("A", 99)]) == "A held on."
+  expect trail_of([("A", 4), ("B", 9), ("C", 1)]) == "A became C in 3."
+  expect trail_of([("A", 4), ("B", 99), ("C", 9), ("B", 99)]) == "A became B in 1."
+}
+
+test "ten years are counted by the printed years, and not by seasons" {
+  expect trail_of([("A", 7), ("B", 37), ("A", 1)]) == "A became B in 1, A in 11."
+  expect trail_of([("A", 4), ("B", 39), ("A", 1)]) == "A held on."
+}
+
+fn trails_told(seed: u64) -> List<Text> {
+  ending(History.invent(seed))[4..6].map(line => text_of(line))
+}
+
+test "the ending has each word's trail, the verb's first" {
+  expect trails_told(2) == [
+    "SEE became SIGH in 57, SAY in 80, SIGH in 152, SAY in 241.",
+    "FLAW became FLY in 6, FLAY in 64, FLEA in 86, FLY in 127, FLAW in 158, FLOE in 208.",
+  ]
+
+  expect trails_told(2601)[0]
+    == "FLEE became FLY in 26, FLAY in 60, FLEE in 87, FLAY in 122, "
+      + "FLEE in 141, FLAY in 159, FLEE in 174, FLAY in 195, FLEE in 216, FLY in 266."
+}
+
+test "in seed 2, all of SEE's trail is in the ink of AY, which swallowed EE" {
+  inked = ending(History.invent(2))[4].filter(span => span.ink == :vowel(:ay))
+  expect inked.map(span => span.text) == ["SEE", "SIGH", "SAY", "SIGH", "SAY"]
+}
+
+// A slow model, which lists the word's news and then strikes out what a trail leaves out.
+fn steps_to_tell(spellings: [Text]) -> List<Change> {
+  news = changes_to_tell(spellings)
+  lasting = news.filter(change => {
+    news.all(other => other.season <= change.season or other.season / 4 >= change.season / 4 + 10)
+  })
+
+  var steps = [Change { season: 0, from: "", to: spellings[0] }] + lasting
+  steps.dedup_by(step => step.to)
+  copy steps[1..]
+}
+
+test "a trail runs from the word that was sent to the one that arrived, by way of its news" (
+  seed: u64,
+) {
+  story = History.invent(seed)
+  (seen, news) = (warnings_seen(story), word_news(story))
+  for at, told in trails_told(seed) {
+    spellings = seen.map(words => words[2 * at])
+    steps = steps_to_tell(spellings)
+    listed = steps.map(step => "{step.to} in {step.season / 4}").join(", ")
+    expect told == spellings[0] + if steps.is_empty() { " held on." } else { " became {listed}." }
+    expect (steps.last()?.to else spellings[0]) == spellings[1200]
+    for step in steps {
+      expect news.has((step.season, "{step.from} wavers into {step.to}."))
+    }
+  }
 }
 
 test "each event names who did what to whom" {

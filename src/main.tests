@@ -60,6 +60,9 @@ test "in seed 2, a word that changes for a year is news both ways" with scenario
     "Year  57  SIGH THE FLY       SUE wavers into SIGH.",
     "Year 126  SAY THE FLU        FLY wavers into FLU.",
     "Year 127  SAY THE FLY        FLU wavers into FLY.",
+    "SEE became SIGH in 57, SAY in 80, SIGH in 152, SAY in 241.",
+    "FLAW became FLY in 6, FLAY in 64, FLEA in 86, FLY in 127, FLAW in 158, FLOE in",
+    "208.",
   ]
 
   with_tool(() => {
@@ -73,6 +76,8 @@ test "in seed 7, both words change at once, and the verb's news comes first" wit
     "Year 186  NEW THE LOO        LIE wavers into LOO.",
     "Year 187  NIGH THE LIE       NEW wavers into NIGH.",
     "Year 187  NIGH THE LIE       LOO wavers into LIE.",
+    "KNOW became NEW in 24, KNEE in 134, NIGH in 187, NEIGH in 257.",
+    "LAW became LOW in 5, LOO in 24, LEE in 134, LIE in 187, LEI in 257.",
   ]
 
   with_tool(() => {
@@ -80,8 +85,19 @@ test "in seed 7, both words change at once, and the verb's news comes first" wit
   })
 }
 
+const trails_of_seed_0: List<Text> = [
+  "MIND became MAUND in 52, MOANED in 95, MOONED in 221, MOANED in 281.",
+  "BOAT became BOOT in 6, BEAT in 78, BITE in 130, BOUGHT in 199.",
+]
+
+test "in a pipe, the trails come just before the closing line" with scenarios {
+  with_tool(() => {
+    expect run_command("0").stdout.contains("\n{trails_of_seed_0.join("\n")}\nOld Maud had said")
+  })
+}
+
 test "in seed 0, BOAT wavers into BOOT, back and forward again, and is news once" with scenarios {
-  lines: List<Text> = ["Year   6  MIND THE BOOT      BOAT wavers into BOOT."]
+  lines = [Text("Year   6  MIND THE BOOT      BOAT wavers into BOOT.")] + trails_of_seed_0
   with_tool(() => {
     expect_story(0, lines, "d80c6fa74a2a70f82d2651cac3e5c69551ccf7cc2c6528c0eb388c6fed35394c")
   })
