@@ -512,13 +512,19 @@ test "in the ending, Enter brings the next line, and a stray line doesn't" with 
   })
 }
 
-test "a stray line ends a pause" with scenarios {
+test "a stray line doesn't end a pause" with scenarios {
+  option = each("", "--scroll")
   with_tool(() => {
-    process = start_command("0 --scroll", has_terminal: true)
+    process = start_command("0 {option}", has_terminal: true)
     type_line(process, "")
     watch_for(1m)
-    expect process.terminal_output().ends_with("Paused. Press Enter to resume.\r\n")
+    paused = screen(process)
+    expect paused.contains("Paused. Press Enter to resume.")
     type_line(process, "boat")
+    watch_for(1m)
+    expect screen(process) == paused
+
+    type_line(process, "")
     watch_for(1s)
     expect process.terminal_output().contains("Year   1")
     process.signal(:kill)

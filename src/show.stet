@@ -3,7 +3,7 @@ import io
 import sockets
 import tasks
 import terminal
-import ./chronicle { Entry }
+import ./chronicle { Entry, Line }
 import ./history { History }
 import ./pace
 import ./projector { Projector }
@@ -25,13 +25,27 @@ const colors_off = "\u{1b}[0m"
 // What the viewer wants instead of this history, or after it.
 type Choice = history(seed: u64) | quit
 
+// What a telling does next.
+type Step =
+  | play(season: Size)
+  | pause(season: Size)
+  | recite(line: Size)  // This is a line of the ending.
+  | ask
+  | leave(Choice)
+
 // A film redraws the screen, and a scroll only adds lines.
 type Medium = film(Projector) | scroll
 
 type Show { viewer: Viewer, is_film: Bool }
 
 // One telling of a history. Once it is hurried, it doesn't wait again.
-type Telling { story: History, entries: List<Entry>, medium: Medium, is_hurried: Bool }
+type Telling {
+  story: History,
+  entries: List<Entry>,
+  ending: List<Line>,
+  medium: Medium,
+  is_hurried: Bool,
+}
 
 pub fn run(first_seed: u64, must_scroll: Bool) {
   is_plain = terminal.palette(:output) == :plain
@@ -53,9 +67,7 @@ fn Show.tidy_up(self) {
 
 fn Show.tell_from(edit self, first_seed: u64) {
   var choice = Choice.history(first_seed)
-  while choice is :history(seed) {
-    choice = @tell(History.invent(seed)) else @ask_what_next(seed)
-  }
+  while choice is :history(seed) { choice = @tell(History.invent(seed)) }
 }
 
 // This asks every time, so that a film follows the window's size.
@@ -66,11 +78,11 @@ fn Show.sheet(self) -> Sheet {
   Sheet { ..usual, columns: if @is_film { columns } else { min(columns, usual_columns) }, rows }
 }
 
-// Returns none if the history was told to its end.
-fn Show.tell(edit self, story: History) -> Choice? {
+fn Show.tell(edit self, story: History) -> Choice {
   var telling = Telling {
     story,
     entries: chronicle.entries(story),
+    ending: chronicle.ending(story),
     medium: if @is_film { :film(Projector.new(@sheet())) } else { :scroll },
     is_hurried: not Terminal.is_terminal(:output),
   }
@@ -78,19 +90,62 @@ fn Show.tell(edit self, story: History) -> Choice? {
   io.write_stdout(
     if @is_film { projector.make_room(@sheet()) } else { scroll.opening(story, @sheet()) }
   )
-  for season in 0..=history.last_season {
-    if @play_season(edit telling, season) is some(choice) { return choice }
+  var step = Step.play(0)
+  loop {
+    step = match step {
+      :play(season) => @play(edit telling, season)
+      :pause(season) => @pause(edit telling, season)
+      :recite(line) => @recite(edit telling, line)
+      :ask => @ask_what_next(edit telling)
+      :leave(choice) => return choice
+    }
+  }
+}
+
+fn step_after(season: Size) -> Step {
+  if season < history.last_season { :play(season + 1) } else { :recite(0) }
+}
+
+// Returns the step that the command leads to, where Enter leads to `onward`.
+fn Telling.obey(edit self, command: Command, onward: Step) -> Step {
+  @is_hurried = command == :skip
+  match command {
+    :enter | :skip | :unknown => onward
+    :again => :leave(:history(@story.seed))
+    :seed(seed) => :leave(:history(seed))
+    :quit => :leave(:quit)
+  }
+}
+
+fn Show.play(edit self, edit telling: Telling, season: Size) -> Step {
+  deadline = Clock.monotonic() + time_on_screen(telling.story, season)
+  hint = if season == history.last_season { "" } else { playing_hint }
+  if telling.medium is :scroll {
+    news = scroll.season(telling.story, telling.entries, season, @sheet())
+    if not news.is_empty() { io.write_stdout(news) }
+  } else if not telling.is_hurried or season == history.last_season {
+    @project(edit telling, season, hint)
   }
 
-  for line in chronicle.ending(story) {
-    io.write_stdout(@sheet().print(line, story.last_speech()))
-    if telling.is_hurried { continue }
-    command = @wait_for_reader() else continue
-    if choice_of(command, story.seed) is some(choice) { return choice }
-    telling.is_hurried = command == :skip
-  }
+  onward = step_after(season)
+  if telling.is_hurried { return onward }
+  command = @hold(edit telling, season, hint, deadline) else return onward
+  if command == :enter { :pause(season) } else { telling.obey(command, onward) }
+}
 
-  none
+fn Show.pause(edit self, edit telling: Telling, season: Size) -> Step {
+  if telling.medium is :scroll { io.write_stdout("{paused_hint}\n") }
+  @project(edit telling, season, paused_hint)
+  command = @hold(edit telling, season, paused_hint, deadline: none) else return step_after(season)
+  telling.obey(command, step_after(season))
+}
+
+fn Show.recite(edit self, edit telling: Telling, line: Size) -> Step {
+  io.write_stdout(@sheet().print(telling.ending[line], telling.story.last_speech()))
+  onward: Step = if line + 1 < telling.ending.size { :recite(line + 1) } else { :ask }
+  if telling.is_hurried { return onward }
+  command = @wait_for_reader() else return onward
+  telling.obey(command, onward)
 }
 
 // Leaves time to read a line of the ending, unless a command is typed first.
@@ -102,50 +157,36 @@ fn Show.wait_for_reader(edit self) -> Command? {
   }
 }
 
-fn Show.play_season(edit self, edit telling: Telling, season: Size) -> Choice? {
-  deadline = Clock.monotonic() + time_on_screen(telling.story, season)
-  hint = if season == history.last_season { "" } else { playing_hint }
-  if telling.medium is :scroll {
-    news = scroll.season(telling.story, telling.entries, season, @sheet())
-    if not news.is_empty() { io.write_stdout(news) }
-  } else if not telling.is_hurried or season == history.last_season {
-    @project(edit telling, season, hint)
-  }
-
-  if telling.is_hurried { return none }
-
-  // A line that isn't a command doesn't cut the season short, but it does push the picture up.
-  var command = try @hold(edit telling, season, hint, deadline)
-  while command == :unknown {
-    telling.forget_screen()
-    @project(edit telling, season, hint)
-    command = try @hold(edit telling, season, hint, deadline)
-  }
-
-  if command == :enter { command = try @pause(edit telling, season) }
-  telling.forget_screen()
-  telling.is_hurried = command == :skip
-  choice_of(command, telling.story.seed)
+fn Show.ask_what_next(edit self, edit telling: Telling) -> Step {
+  // With the output in a file or a pager, nobody at the keyboard would see the question.
+  if Terminal.is_terminal(:input) and not Terminal.is_terminal(:output) { return :leave(:quit) }
+  io.write_stdout("\n{question}\n")
+  command = @viewer.ask() else return :leave(:quit)
+  if command == :enter { return :leave(:history(telling.story.seed +% 1)) }
+  telling.obey(command, :ask)
 }
 
-fn Telling.forget_screen(edit self) {
-  if edit @medium is :film(film) { film.forget_screen() }
-}
-
-// Waits for the next line, and returns it.
-fn Show.pause(edit self, edit telling: Telling, season: Size) -> Command? {
-  match edit telling.medium {
-    :film(film) => film.forget_screen()
-    :scroll => io.write_stdout("{paused_hint}\n")
-  }
-
-  @project(edit telling, season, paused_hint)
-  @hold(edit telling, season, paused_hint, deadline: none)
-}
-
-// Keeps a season on the screen, at the window's size, until a line is typed or the deadline comes.
-// With no deadline, it gives up when the input ends.
+// Keeps a season on the screen until a command is typed or the deadline comes.
 fn Show.hold(
+  edit self,
+  edit telling: Telling,
+  season: Size,
+  hint: Str,
+  deadline: MonotonicTime?,
+) -> Command? {
+  loop {
+    command = try @wait_for_line(edit telling, season, hint, deadline)
+
+    // Any line pushes the picture up, even one that isn't a command.
+    if edit telling.medium is :film(film) { film.forget_screen() }
+    if command != :unknown { return command }
+    @project(edit telling, season, hint)
+  }
+}
+
+// Keeps a season at the window's size, until a line is typed or the deadline comes. With no
+// deadline, it gives up when the input ends.
+fn Show.wait_for_line(
   edit self,
   edit telling: Telling,
   season: Size,
@@ -172,24 +213,4 @@ fn Show.project(self, edit telling: Telling, season: Size, hint: Str) {
 
 fn time_on_screen(story: History, season: Size) -> Duration {
   if season == 0 { time_to_read_opening } else { pace.season_length(story.seasons[season].speech) }
-}
-
-fn choice_of(command: Command, current_seed: u64) -> Choice? {
-  match command {
-    :again => :history(current_seed)
-    :seed(seed) => :history(seed)
-    :quit => :quit
-    :enter | :skip | :unknown => none
-  }
-}
-
-fn Show.ask_what_next(edit self, seed: u64) -> Choice {
-  // With the output in a file or a pager, nobody at the keyboard would see the question.
-  if Terminal.is_terminal(:input) and not Terminal.is_terminal(:output) { return :quit }
-  loop {
-    io.write_stdout("\n{question}\n")
-    command = @viewer.ask() else return :quit
-    if command == :enter { return :history(seed +% 1) }
-    if choice_of(command, seed) is some(choice) { return choice }
-  }
 }
