@@ -48,8 +48,18 @@ pub fn opening(story: History, sheet: Sheet) -> Text {
   "{sheet.print(heading, Speech.first())}\n{lines.join("")}"
 }
 
-// Returns the news of one season, of which there is usually none.
+// Returns what is printed as a season goes by, which is usually nothing.
 pub fn season(story: History, entries: [Entry], at: Size, sheet: Sheet) -> Text {
+  if deserves_plate(story, at) { return visit(story, entries, at, sheet) }
+  dated_news(story, entries, at, sheet)
+}
+
+// Returns a season's own news, and then its mouth.
+pub fn visit(story: History, entries: [Entry], at: Size, sheet: Sheet) -> Text {
+  dated_news(story, entries, at, sheet) + plate(story, at, sheet)
+}
+
+fn dated_news(story: History, entries: [Entry], at: Size, sheet: Sheet) -> Text {
   now = story.seasons[at].speech
   year = faint("Year {"{history.year_of(at)}".pad_start(3)}  ")
   gap = plain(" ".repeat(warning_columns - story.warning.text(now).size))
@@ -60,6 +70,5 @@ pub fn season(story: History, entries: [Entry], at: Size, sheet: Sheet) -> Text 
     )
   }
 
-  if deserves_plate(story, at) { printed.add(plate(story, at, sheet)) }
   printed
 }

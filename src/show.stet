@@ -9,6 +9,7 @@ import ./pace
 import ./projector { Projector }
 import ./scroll { Sheet }
 import ./stage { paused_hint, playing_hint }
+import ./travel
 import ./viewer { Command, Viewer }
 
 const time_to_read_opening = 6s
@@ -29,7 +30,8 @@ type Choice = history(seed: u64) | quit
 type Step =
   | play(season: Size)
   | pause(season: Size)
-  | recite(line: Size)  // This is a line of the ending.
+  | visit(season: Size)  // The viewer has moved here.
+  | recite(line: Size)   // This is a line of the ending.
   | ask
   | leave(Choice)
 
@@ -38,7 +40,7 @@ type Medium = film(Projector) | scroll
 
 type Show { viewer: Viewer, is_film: Bool }
 
-// One telling of a history. Once it is hurried, it doesn't wait again.
+// One telling of a history. Once it is hurried, it doesn't wait again until the viewer moves.
 type Telling {
   story: History,
   entries: List<Entry>,
@@ -53,7 +55,8 @@ pub fn run(first_seed: u64, must_scroll: Bool) {
   if is_plain { return show.tell_from(first_seed) }
 
   (_, received) = sockets.until_signal([:int, :quit, :term], time_to_tidy_up, () => {
-    show.tell_from(first_seed) catch io.Error { reason: :canceled, .. } { show.tidy_up() }
+    show.tell_from(first_seed) catch io.Error { reason: :canceled, .. } {}
+    if tasks.is_canceled() { show.tidy_up() }
   })
 
   if received is some(signal) { Signals.exit_with_signal(signal) }
@@ -84,7 +87,7 @@ fn Show.tell(edit self, story: History) -> Choice {
     entries: chronicle.entries(story),
     ending: chronicle.ending(story),
     medium: if @is_film { :film(Projector.new(@sheet())) } else { :scroll },
-    is_hurried: not Terminal.is_terminal(:output),
+    is_hurried: is_unwatched(),
   }
 
   io.write_stdout(
@@ -95,6 +98,7 @@ fn Show.tell(edit self, story: History) -> Choice {
     step = match step {
       :play(season) => @play(edit telling, season)
       :pause(season) => @pause(edit telling, season)
+      :visit(season) => @visit(telling, season)
       :recite(line) => @recite(edit telling, line)
       :ask => @ask_what_next(edit telling)
       :leave(choice) => return choice
@@ -102,15 +106,19 @@ fn Show.tell(edit self, story: History) -> Choice {
   }
 }
 
+// Output to a file or a pipe is never kept waiting.
+fn is_unwatched() -> Bool { not Terminal.is_terminal(:output) }
+
 fn step_after(season: Size) -> Step {
   if season < history.last_season { :play(season + 1) } else { :recite(0) }
 }
 
-// Returns the step that the command leads to, where Enter leads to `onward`.
-fn Telling.obey(edit self, command: Command, onward: Step) -> Step {
-  @is_hurried = command == :skip
+// Returns the step that the command leads to from this season, where Enter leads to `onward`.
+fn Telling.obey(edit self, command: Command, season: Size, onward: Step) -> Step {
+  @is_hurried = command == :skip or is_unwatched()
   match command {
     :enter | :skip | :unknown => onward
+    :move(move) => :visit(travel.destination(move, season, @entries))
     :again => :leave(:history(@story.seed))
     :seed(seed) => :leave(:history(seed))
     :quit => :leave(:quit)
@@ -130,22 +138,35 @@ fn Show.play(edit self, edit telling: Telling, season: Size) -> Step {
   onward = step_after(season)
   if telling.is_hurried { return onward }
   command = @hold(edit telling, season, hint, deadline) else return onward
-  if command == :enter { :pause(season) } else { telling.obey(command, onward) }
+  if command == :enter { :pause(season) } else { telling.obey(command, season, onward) }
+}
+
+fn Show.visit(self, telling: Telling, season: Size) -> Step {
+  if telling.medium is :scroll {
+    io.write_stdout(scroll.visit(telling.story, telling.entries, season, @sheet()))
+  }
+
+  :pause(season)
 }
 
 fn Show.pause(edit self, edit telling: Telling, season: Size) -> Step {
-  if telling.medium is :scroll { io.write_stdout("{paused_hint}\n") }
+  if telling.medium is :scroll and @viewer.can_interrupt() { io.write_stdout("{paused_hint}\n") }
   @project(edit telling, season, paused_hint)
-  command = @hold(edit telling, season, paused_hint, deadline: none) else return step_after(season)
-  telling.obey(command, step_after(season))
+  command = @hold(edit telling, season, paused_hint, deadline: none) else {
+    // Someone who closes a terminal's input may still be watching, but a pipe has had its say.
+    return if @viewer.is_at_terminal { step_after(season) } else { :leave(:quit) }
+  }
+
+  telling.obey(command, season, step_after(season))
 }
 
 fn Show.recite(edit self, edit telling: Telling, line: Size) -> Step {
   io.write_stdout(@sheet().print(telling.ending[line], telling.story.last_speech()))
+  if edit telling.medium is :film(film) { film.forget_screen() }
   onward: Step = if line + 1 < telling.ending.size { :recite(line + 1) } else { :ask }
   if telling.is_hurried { return onward }
   command = @wait_for_reader() else return onward
-  telling.obey(command, onward)
+  telling.obey(command, history.last_season, onward)
 }
 
 // Leaves time to read a line of the ending, unless a command is typed first.
@@ -159,11 +180,11 @@ fn Show.wait_for_reader(edit self) -> Command? {
 
 fn Show.ask_what_next(edit self, edit telling: Telling) -> Step {
   // With the output in a file or a pager, nobody at the keyboard would see the question.
-  if Terminal.is_terminal(:input) and not Terminal.is_terminal(:output) { return :leave(:quit) }
+  if @viewer.is_at_terminal and is_unwatched() { return :leave(:quit) }
   io.write_stdout("\n{question}\n")
   command = @viewer.ask() else return :leave(:quit)
   if command == :enter { return :leave(:history(telling.story.seed +% 1)) }
-  telling.obey(command, :ask)
+  telling.obey(command, history.last_season, :ask)
 }
 
 // Keeps a season on the screen until a command is typed or the deadline comes.
@@ -185,7 +206,7 @@ fn Show.hold(
 }
 
 // Keeps a season at the window's size, until a line is typed or the deadline comes. With no
-// deadline, it gives up when the input ends.
+// deadline, it takes a line from a pipe too, and gives up when the input ends.
 fn Show.wait_for_line(
   edit self,
   edit telling: Telling,
@@ -196,8 +217,14 @@ fn Show.wait_for_line(
   loop {
     next_check = Clock.monotonic() + time_between_size_checks
     if deadline is some(end) and end <= next_check { return @viewer.listen_until(end) }
-    if @viewer.listen_until(next_check) is some(command) { return command }
-    if tasks.is_canceled() or (deadline is none and not @viewer.can_interrupt()) { return none }
+    command = if deadline is none {
+      @viewer.ask_until(next_check)
+    } else {
+      @viewer.listen_until(next_check)
+    }
+
+    if command is not none { return command }
+    if tasks.is_canceled() or (deadline is none and @viewer.has_left) { return none }
     if telling.medium is :film(film) and not film.fits(@sheet()) {
       @project(edit telling, season, hint)
     }

@@ -1,29 +1,41 @@
 // The person who is watching, and the lines that they type.
 import io
 import tasks
+import ./travel { Move, Year }
 
 pub type Command =
   | enter  // An empty line.
   | skip
+  | move(Move)
   | again
   | seed(u64)
   | quit
   | unknown
 
 fn parse(line: [u8]) -> Command {
-  word = (line.utf8() else return :unknown).trim().lower_ascii()
-  match word {
-    "" => :enter
-    "s" | "skip" => :skip
-    "a" | "again" => :again
-    "q" | "quit" => :quit
-    else => if word.to_u64() is some(seed) { :seed(seed) } else { :unknown }
+  text = (line.utf8() else return :unknown).lower_ascii()
+  match text.words().list() {
+    [] => :enter
+    ["s" | "skip"] => :skip
+    ["n" | "next"] => :move(:next)
+    ["b" | "back"] => :move(:back)
+    ["y" | "year", number] if parse_year(number) is some(year) => :move(:to_year(year))
+    ["a" | "again"] => :again
+    ["q" | "quit"] => :quit
+    [number] if number.to_u64() is some(seed) => :seed(seed)
+    else => :unknown
   }
 }
 
+fn parse_year(number: Str) -> Year? { Year.of(try number.to_u64()) }
+
 // Only lines from a terminal can interrupt a history. Those from a pipe or a file are all there
-// from the start, so they wait for the end of one.
-pub type Viewer { input: io.Reader, is_at_terminal: Bool, has_left: Bool = false }
+// from the start, so they wait until they are asked for.
+pub type Viewer {
+  input: io.Reader,
+  pub readonly is_at_terminal: Bool,
+  pub readonly has_left: Bool = false,
+}
 
 pub fn Viewer.new() -> Viewer {
   Viewer { input: io.stdin(), is_at_terminal: Terminal.is_terminal(:input) }
@@ -39,17 +51,20 @@ pub fn Viewer.ask(edit self) -> Command? {
   parse(try line)
 }
 
+// Does the same, but gives up at the deadline. Any part of a line is kept for the next call.
+pub fn Viewer.ask_until(edit self, deadline: MonotonicTime) -> Command? {
+  tasks.limit_waits(time_until(deadline), () => @ask()) catch io.Error {
+    reason: :busy | :canceled,
+    ..,
+  } {
+    none
+  }
+}
+
 // Lets time pass until the deadline, unless a line is typed first.
 pub fn Viewer.listen_until(edit self, deadline: MonotonicTime) -> Command? {
   if @can_interrupt() {
-    // If the time runs out, any part of a line that has come is kept for the next call.
-    command = tasks.limit_waits(time_until(deadline), () => @ask()) catch io.Error {
-      reason: :busy | :canceled,
-      ..,
-    } {
-      none
-    }
-
+    command = @ask_until(deadline)
     if not @has_left { return command }
   }
 
@@ -65,4 +80,13 @@ test "a command is one word or a seed, in any case" {
     == [:enter, :enter, :quit, :quit, :skip, :skip, :again, :again, :seed(42)]
   expect ["boat", "-1", "4 2", "18446744073709551616"].all(line => parse(line) == :unknown)
   expect parse([0xff]) == :unknown
+}
+
+test "a move is next, back, or a year from 0 to 300" {
+  expect parse(each("n", "NEXT")) == :move(:next) and parse(each(" B", "back")) == :move(:back)
+  expect ["y 0", " YEAR  78 ", "y 300"].map(line => parse(line))
+    == [:move(:to_year(0)), :move(:to_year(78)), :move(:to_year(300))]
+  for line in ["y", "year", "y 301", "y -1", "y78", "y 7 8", "y 18446744073709551615", "n 2"] {
+    expect parse(line) == :unknown
+  }
 }
