@@ -12,7 +12,7 @@ import ./mosaic { Mosaic }
 import ./onlooker
 import ./palette
 import ./scroll { Sheet }
-import ./stage { Stage, paused_hint, playing_hint }
+import ./stage { Hint, Stage }
 
 fn with_tool(scene: fn()) { scenarios.run(main, autostart: false, scene) }
 
@@ -67,7 +67,7 @@ test "in seed 2, a word that changes for a year is news both ways" with scenario
   ]
 
   with_tool(() => {
-    expect_story(2, lines, "a731640b74ff508e17524698fcaf5eac785b8522f0624cd5b8c24bec25080d7c")
+    expect_story(2, lines, "6423fae57af2fbdf17254f0caddd757810ff46f8ac0c5e67a661942322c747e9")
   })
 }
 
@@ -82,7 +82,7 @@ test "in seed 7, both words change at once, and the verb's news comes first" wit
   ]
 
   with_tool(() => {
-    expect_story(7, lines, "06ffb0f3814d1a1cb2c84ce3fbae93b56ba2c8eb8c18606e47801d58125333da")
+    expect_story(7, lines, "4b8f6dbebaa0e4de83c04c7c93da6059eed470cfa62441bdfff469c30185b375")
   })
 }
 
@@ -100,7 +100,7 @@ test "in a pipe, the trails come just before the closing line" with scenarios {
 test "in seed 0, BOAT wavers into BOOT, back and forward again, and is news once" with scenarios {
   lines = [Text("Year   6  MIND THE BOOT      BOAT wavers into BOOT.")] + trails_of_seed_0
   with_tool(() => {
-    expect_story(0, lines, "d80c6fa74a2a70f82d2651cac3e5c69551ccf7cc2c6528c0eb388c6fed35394c")
+    expect_story(0, lines, "ef2353c9b1aba39da02db4d4a47b4999cc59490772925d481c6422d2129c890a")
   })
 }
 
@@ -175,7 +175,7 @@ test "each season of a whole history is on the terminal at its time, with nothin
       bytes_read = printed.size
 
       shown = pane.frame(0)
-      hint = if season < 1200 { "Enter pauses, s skips, q quits" } else { "" }
+      hint = if season < 1200 { Hint.playing } else { Hint.blank }
       expect shown.runs()[..23] == stage.draw(story, entries, season, hint).runs()
       expect onlooker.read_warning(shown, 1)
         == onlooker.warning_to_see(story.warning, moment.speech, :ansi16)
@@ -292,25 +292,25 @@ test "the opening follows the window, and the years still start at the sixth sec
 type Standstill = year_0 | year_0_without_input | paused_in_year_0 | paused_later
 
 // Returns the season that it stands still in, and the hint that is shown.
-fn bring_to(standstill: Standstill, process: HostProcess) -> (Size, Text) {
+fn bring_to(standstill: Standstill, process: HostProcess) -> (Size, Hint) {
   match standstill {
-    :year_0 => (0, playing_hint)
+    :year_0 => (0, :playing)
     :year_0_without_input => {
       // The first picture has the hint, which only goes when it is drawn again.
       watch_for(10ms)
       process.close_input()
       process.resize(81, 24)
       watch_for(300ms)
-      (0, "")
+      (0, :blank)
     }
     :paused_in_year_0 => {
       type_line(process, "")
-      (0, paused_hint)
+      (0, :paused)
     }
     :paused_later => {
       watch_for(6125ms)
       type_line(process, "")
-      (3, paused_hint)
+      (3, :paused)
     }
   }
 }
@@ -397,6 +397,12 @@ test "the end of the input ends a pause" with scenarios {
 
 test "on a narrow screen, the opening and both hints are whole" with scenarios {
   columns: tui.Dimension = each(30, 40, 50)
+  (playing, paused) = if columns < 50 {
+    ("Enter pauses; b, n, y 78, s, q", "Paused. Enter, b, n, or y YEAR")
+  } else {
+    (Hint.playing.full, Hint.paused.full)
+  }
+
   with_tool(() => {
     process = start_command("0", has_terminal: true)
     process.resize(columns, 24)
@@ -404,11 +410,11 @@ test "on a narrow screen, the opening and both hints are whole" with scenarios {
     opening = "All that the village owns is in one boat, on a rope good for 300 years. "
       + "Old Maud leaves three words to be handed down: MIND THE BOAT."
     expect screen(process, columns).words().list().join(" ").contains(opening)
-    expect screen(process, columns).contains("Enter pauses, s skips, q quits")
+    expect screen(process, columns).contains(playing)
 
     type_line(process, "")
     expect screen(process, columns).words().list().join(" ").contains(opening)
-    expect screen(process, columns).contains("Paused. Press Enter to resume.")
+    expect screen(process, columns).contains(paused)
     process.signal(:kill)
   })
 }
@@ -520,7 +526,7 @@ test "a stray line doesn't end a pause" with scenarios {
     type_line(process, "")
     watch_for(1m)
     paused = screen(process)
-    expect paused.contains("Paused. Press Enter to resume.")
+    expect paused.contains("Paused. Enter resumes; b back, n next, y YEAR")
     type_line(process, "boat")
     watch_for(1m)
     expect screen(process) == paused
@@ -699,7 +705,7 @@ test "however a season is reached, it is the picture that is seen straight throu
       type_line(process, keys)
       season = reached
       expect onlooker.terminal_after(process.terminal_output(), 80, 24).runs()[..23]
-        == stage.draw(story, entries, season, paused_hint).runs()
+        == stage.draw(story, entries, season, :paused).runs()
     }
 
     process.signal(:kill)
@@ -755,13 +761,27 @@ test "with --scroll, a move prints its season once, and waits" with scenarios {
     process = start_command("TERM=dumb 0 --scroll", has_terminal: true)
     type_line(process, "y 78")
     expect_silence(process, 1m)
-    expect process.terminal_output().trim_end().ends_with(paused_hint)
+    expect process.terminal_output().trim_end().ends_with(Hint.paused.full)
     type_line(process, "")
     watch_for(10s)
     for text in ["BOOT wavers into BEAT.", "Year 78:", "MAUND wavers into MOANED."] {
       expect process.terminal_output().count(text) == 1
     }
 
+    process.signal(:kill)
+  })
+}
+
+const question = "Enter for another history; any seed, again, back, next, year 78, or q to quit."
+
+test "the last question names the moves, and breaks no word on a narrow screen" with scenarios {
+  option = each("", "--scroll")
+  with_tool(() => {
+    process = start_command("0 {option}", has_terminal: true)
+    process.resize(30, 24)
+    type_line(process, "s")
+    watch_for(1s)
+    expect screen(process, 30).words().list().join(" ").ends_with(question)
     process.signal(:kill)
   })
 }

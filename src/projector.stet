@@ -3,7 +3,7 @@ import extra/tui
 import ./chronicle { Entry }
 import ./history { History }
 import ./scroll { Sheet }
-import ./stage { Stage }
+import ./stage { Hint, Stage }
 
 const go_to_top = "\u{1b}[H"
 const erase_line = "\u{1b}[2K"
@@ -42,7 +42,7 @@ pub fn Projector.show(
   story: History,
   entries: [Entry],
   season: Size,
-  hint: Str,
+  hint: Hint,
   sheet: Sheet,
 ) -> Text {
   if not @fits(sheet) { self = Projector.new(sheet) }

@@ -21,14 +21,16 @@ test "whatever else is printed, two years later the picture is whole and the cur
   (story, first) = (History.invent(0), Int(at) % 1190)
   entries = chronicle.entries(story)
   var film = Projector.new(sheet)
-  var printed = film.show(story, entries, first, "", sheet)
+  var printed = film.show(story, entries, first, :blank, sheet)
   for upset in upsets { printed.add(upset.printed()) }
   last = first + 2 * 4
-  for season in first + 1..=last { printed.add(film.show(story, entries, season, "", sheet)) }
+  for season in first + 1..=last {
+    printed.add(film.show(story, entries, season, :blank, sheet))
+  }
 
   // The ending is printed wherever the cursor is, so a mark there mustn't be in the picture.
   shown = onlooker.terminal_after("{printed}\r?", 80, 24)
-  expect shown.runs()[..23] == Stage.new(sheet).draw(story, entries, last, "").runs()
+  expect shown.runs()[..23] == Stage.new(sheet).draw(story, entries, last, :blank).runs()
   expect shown.text().lines()[23].starts_with("?")
 }
 
@@ -37,7 +39,7 @@ test "what is being typed stays where it is while the years go by" {
   entries = chronicle.entries(story)
   var film = Projector.new(sheet), printed = ""
   for season, key in "1234567890".char_list() {
-    printed.add("{film.show(story, entries, season, "", sheet)}{key}")
+    printed.add("{film.show(story, entries, season, :blank, sheet)}{key}")
   }
 
   expect onlooker.terminal_after(printed, 80, 24).text().lines()[23].trim_end() == "1234567890"

@@ -8,7 +8,7 @@ import ./history { History }
 import ./pace
 import ./projector { Projector }
 import ./scroll { Sheet }
-import ./stage { paused_hint, playing_hint }
+import ./stage { Hint }
 import ./travel
 import ./viewer { Command, Viewer }
 
@@ -19,7 +19,7 @@ const time_between_size_checks = 250ms
 const usual_columns = 80
 const usual_rows = 24
 
-const question = "Enter for another history, a number for that seed, a for again, or q to quit."
+const question = "Enter for another history; any seed, again, back, next, year 78, or q to quit."
 
 const colors_off = "\u{1b}[0m"
 
@@ -127,7 +127,7 @@ fn Telling.obey(edit self, command: Command, season: Size, onward: Step) -> Step
 
 fn Show.play(edit self, edit telling: Telling, season: Size) -> Step {
   deadline = Clock.monotonic() + time_on_screen(telling.story, season)
-  hint = if season == history.last_season { "" } else { playing_hint }
+  hint = if season == history.last_season { Hint.blank } else { Hint.playing }
   if telling.medium is :scroll {
     news = scroll.season(telling.story, telling.entries, season, @sheet())
     if not news.is_empty() { io.write_stdout(news) }
@@ -150,9 +150,12 @@ fn Show.visit(self, telling: Telling, season: Size) -> Step {
 }
 
 fn Show.pause(edit self, edit telling: Telling, season: Size) -> Step {
-  if telling.medium is :scroll and @viewer.can_interrupt() { io.write_stdout("{paused_hint}\n") }
-  @project(edit telling, season, paused_hint)
-  command = @hold(edit telling, season, paused_hint, deadline: none) else {
+  if telling.medium is :scroll and @viewer.can_interrupt() {
+    io.write_stdout("{Hint.paused.full}\n")
+  }
+
+  @project(edit telling, season, :paused)
+  command = @hold(edit telling, season, :paused, deadline: none) else {
     // Someone who closes a terminal's input may still be watching, but a pipe has had its say.
     return if @viewer.is_at_terminal { step_after(season) } else { :leave(:quit) }
   }
@@ -181,7 +184,7 @@ fn Show.wait_for_reader(edit self) -> Command? {
 fn Show.ask_what_next(edit self, edit telling: Telling) -> Step {
   // With the output in a file or a pager, nobody at the keyboard would see the question.
   if @viewer.is_at_terminal and is_unwatched() { return :leave(:quit) }
-  io.write_stdout("\n{question}\n")
+  io.write_stdout("\n" + @sheet().print([chronicle.plain(question)], telling.story.last_speech()))
   command = @viewer.ask() else return :leave(:quit)
   if command == :enter { return :leave(:history(telling.story.seed +% 1)) }
   telling.obey(command, history.last_season, :ask)
@@ -192,7 +195,7 @@ fn Show.hold(
   edit self,
   edit telling: Telling,
   season: Size,
-  hint: Str,
+  hint: Hint,
   deadline: MonotonicTime?,
 ) -> Command? {
   loop {
@@ -211,7 +214,7 @@ fn Show.wait_for_line(
   edit self,
   edit telling: Telling,
   season: Size,
-  hint: Str,
+  hint: Hint,
   deadline: MonotonicTime?,
 ) -> Command? {
   loop {
@@ -231,9 +234,9 @@ fn Show.wait_for_line(
   }
 }
 
-fn Show.project(self, edit telling: Telling, season: Size, hint: Str) {
+fn Show.project(self, edit telling: Telling, season: Size, hint: Hint) {
   if edit telling.medium is :film(film) {
-    shown_hint = if @viewer.can_interrupt() { hint } else { "" }
+    shown_hint = if @viewer.can_interrupt() { hint } else { Hint.blank }
     io.write_stdout(film.show(telling.story, telling.entries, season, shown_hint, @sheet()))
   }
 }

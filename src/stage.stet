@@ -11,14 +11,18 @@ import ./speech { Speech }
 
 const news_seasons = 48  // News stays up this long, unless there is more.
 
-pub const playing_hint = "Enter pauses, s skips, q quits"
-pub const paused_hint = "Paused. Press Enter to resume."
+// A hint says what can be typed. The brief one is for a screen that is too narrow for the other.
+pub table Hint | full: Str | brief: Str {
+  playing      | "Enter pauses; back, next, year 78, skip, quit" | "Enter pauses; b, n, y 78, s, q"
+  paused       | "Paused. Enter resumes; b back, n next, y YEAR" | "Paused. Enter, b, n, or y YEAR"
+  blank        | ""        | ""
+}
 
 const slow_note = " time slows "
 
 // A screen that is narrower than this gives the hint a row of its own, under the years.
 const columns_for_years_and_hint =
-  "Year 300 ".size + slow_note.size + max(playing_hint.size, paused_hint.size)
+  "Year 300 ".size + slow_note.size + max(Hint.playing.full.size, Hint.paused.full.size)
 
 // `scale` is the size of the warning's tiles, or none if there is only room for ordinary text.
 pub type Stage { pub readonly sheet: Sheet, scale: Size?, mosaic: Mosaic, mosaic_rows: Size }
@@ -55,8 +59,8 @@ fn scale_for(sheet: Sheet) -> Size? {
   if sheet.columns >= 80 and sheet.rows >= 22 { 1 } else { none }
 }
 
-// Returns every row of the screen but the last. `hint` says what can be typed.
-pub fn Stage.draw(self, story: History, entries: [Entry], season: Size, hint: Str) -> tui.Frame {
+// Returns every row of the screen but the last.
+pub fn Stage.draw(self, story: History, entries: [Entry], season: Size, hint: Hint) -> tui.Frame {
   now = story.seasons[season].speech
   var frame = tui.Frame.new((@sheet.columns, max(@sheet.rows - 1, 0)))
   @put_centered(edit frame, 0, @runs(@heading(story), now))
@@ -92,9 +96,10 @@ fn Stage.heading(self, story: History) -> Line {
 }
 
 // Returns the years and the hint, in one row or two.
-fn Stage.status(self, story: History, season: Size, hint: Str) -> List<Line> {
-  if not has_hint_row(@sheet) { return [@years(story, season, hint)] }
-  [@years(story, season, ""), [faint(hint)]]
+fn Stage.status(self, story: History, season: Size, hint: Hint) -> List<Line> {
+  if not has_hint_row(@sheet) { return [@years(story, season, hint.full)] }
+  words = if hint.full.size <= @sheet.columns { hint.full } else { hint.brief }
+  [@years(story, season, ""), [faint(words)]]
 }
 
 fn Stage.years(self, story: History, season: Size, hint: Str) -> Line {

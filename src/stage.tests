@@ -5,7 +5,7 @@ import ./vowels { Vowel }
 
 fn screen(seed: u64, season: Size, sheet: Sheet) -> tui.Frame {
   story = History.invent(seed)
-  Stage.new(sheet).draw(story, chronicle.entries(story), season, "q quits")
+  Stage.new(sheet).draw(story, chronicle.entries(story), season, :playing)
 }
 
 const usual = Sheet { columns: 80, rows: 24, support: :true_color }
@@ -13,7 +13,7 @@ const usual = Sheet { columns: 80, rows: 24, support: :true_color }
 test "the first screen says why the warning was left" {
   lines = screen(0, 0, usual).text().lines().map(line => Text(line.trim()))
   expect lines[0] == "THE THREE HUNDRED YEAR WARNING  an invented history, seed 0"
-  expect lines[20].starts_with("Year   0 ─") and lines[20].ends_with("q quits")
+  expect lines[20].starts_with("Year   0 ─") and lines[20].ends_with(Hint.playing.full)
   expect lines[22] == "Old Maud leaves three words to be handed down: MIND THE BOAT."
 }
 
@@ -65,7 +65,7 @@ test "each word on the screen is spelled for its home, in the color of its clust
 
 // The warning on the screen has to be spelled for its vowels' homes, and wear their colors.
 fn expect_warning(stage: Stage, scale: Size?, story: History, season: Size) {
-  frame = stage.draw(story, [Entry { season: 0, topic: :words, line: [] }], season, "")
+  frame = stage.draw(story, [Entry { season: 0, topic: :words, line: [] }], season, :blank)
   expect onlooker.read_warning(frame, scale)
     == onlooker.warning_to_see(story.warning, story.seasons[season].speech, stage.sheet.support)
 }
@@ -96,27 +96,33 @@ test "news is shown for twelve years or until there is more, in its vowels' pres
   (entries, stage) = (chronicle.entries(story), Stage.new(Sheet { ..usual, support: :ansi16 }))
   for season in entries[0].season..=history.last_season by 5 {
     lines = Topic.all.map(topic => news_to_see(entries, season, topic))
-    rows = onlooker.cells(stage.draw(story, entries, season, ""))[21..]
+    rows = onlooker.cells(stage.draw(story, entries, season, :blank))[21..]
     words = rows.flat_map(row => onlooker.read_words(row))
     expect words.map(word => word.text).join("") == lines.join("").replace(" ", "")
     onlooker.expect_colors(words, story.warning, story.seasons[season].speech, :ansi16)
   }
 }
 
-const hints: List<Text> = [playing_hint, paused_hint, ""]
+test "both hints name the three moves, at any width" {
+  hint = each(Hint.playing, :paused)
+  words = each(hint.full, hint.brief).words().map(word => word.trim_suffix(","))
+  for move in ["back", "next", "year"] { expect words.has(move) or words.has(move[..1]) }
+}
 
 // A row can end at any space or hyphen, so text is compared without its spaces.
 fn squeezed(text: Str) -> Text { text.words().list().join("") }
 
 // All that there is to read in this season has to be on the screen, under a mouth that hasn't
 // moved.
-fn expect_whole_text(stage: Stage, story: History, entries: [Entry], season: Size, hint: Str) {
+fn expect_whole_text(stage: Stage, story: History, entries: [Entry], season: Size, hint: Hint) {
   rows = stage.draw(story, entries, season, hint).text().lines().map(row => Text(row))
   years = rows.find_where(row => row.contains("Year ")) else panic("no years")
   expect years == 1 + stage.mosaic_rows + if stage.scale is some(scale) { 3 * scale } else { 1 }
   expect rows[years].words().get(1) == "{season / 4}"
   expect rows[years].contains("time slows") == onlooker.is_tense(story.seasons[season].speech)
-  expect rows[years..].any(row => row.contains(hint))
+  expect rows[years..].any(
+    row => row.contains(if stage.sheet.columns < 45 { hint.brief } else { hint.full })
+  )
 
   sentences = if season < entries[0].season {
     chronicle.opening(story).map(line => chronicle.text_of(line))
@@ -151,7 +157,7 @@ test "from 30 columns up, every opening and each history's longest news are whol
     stage = Stage.new(Sheet { columns, rows: 24, support: :plain })
     for at, story in stories {
       for season in [0, 30] {
-        expect_whole_text(stage, story, news[at], season, hints[at % 3])
+        expect_whole_text(stage, story, news[at], season, Hint.all[at % 3])
       }
     }
   }
@@ -172,7 +178,7 @@ test "on any screen of 30 by 24 or larger, no sentence is ever cut off" (
 
   (entries, stage) = (chronicle.entries(story), Stage.new(sheet))
   for season in Int(first)..=history.last_season by 100 {
-    expect_whole_text(stage, story, entries, season, hints[season % 3])
+    expect_whole_text(stage, story, entries, season, Hint.all[season % 3])
   }
 }
 
@@ -186,7 +192,7 @@ fn expect_steady_news(story: History, sheet: Sheet) {
     entry => [entry.season, min(entry.season + 4 * 12, 1200)].map(at => at)
   ) {
     if news_to_see(entries, season, :words).is_empty() { continue }
-    rows = stage.draw(story, entries, season, "").text().lines().map(row => Text(row))
+    rows = stage.draw(story, entries, season, :blank).text().lines().map(row => Text(row))
     years = rows.find_where(row => row.contains("Year ")) else panic("no years")
     start = rows.find_where(row => row.contains(" wavers into")) else panic("no news of words")
     expect squeezed(rows[years + 1..start].join(" "))
@@ -198,7 +204,7 @@ fn expect_steady_news(story: History, sheet: Sheet) {
 }
 
 test "the news about words keeps its row, on each side of every change in the layout" {
-  columns = each(24, 30, 37, 38, 41, 42, 50, 51, 79, 80)
+  columns = each(24, 30, 37, 38, 41, 42, 50, 51, 65, 66, 79, 80)
   expect_steady_news(History.invent(2), Sheet { columns, rows: 24, support: :plain })
 }
 
@@ -228,7 +234,7 @@ test "the heading says that it is invented, and has all of the seed or none of i
   story = History.invent(each(u64(7), 123456, u64.max_value()))
   entries = chronicle.entries(story)
   for columns in "invented".size..90 {
-    frame = Stage.new(Sheet { columns, rows: 10, support: :plain }).draw(story, entries, 0, "")
+    frame = Stage.new(Sheet { columns, rows: 10, support: :plain }).draw(story, entries, 0, :blank)
     heading = Text(frame.text().lines()[0])
     expect heading.contains("invented")
 
