@@ -306,3 +306,39 @@ fn Mosaic.place_label(self, edit labels: List<Label>, at: Point, text: Str, styl
     }
   }
 }
+
+// Returns the rows of a band of the same night sky that is behind the face.
+pub fn frieze(columns: Size, rows: Size, support: ColorSupport) -> List<List<tui.Run>> {
+  List.filled_by(rows, row => List.filled_by(columns, column => {
+    if palette.has_rich_color(support) {
+      two_tiles(frieze_stone(column, 2 * row, rows), frieze_stone(column, 2 * row + 1, rows))
+    } else {
+      tui.Run { text: ["/", "\\"][(column + row) % 2], style: tui.Style { dim: true } }
+    }
+  }))
+}
+
+// Its courses are chevrons, which meet at the middle row of tiles.
+fn frieze_stone(column: Int, row: Int, middle: Int) -> Rgb {
+  grain = noise(column, row + 1)
+  if grain < 22 { return palette.gold }
+  is_dark = (column + (2 * (row - middle) + 1).abs() / 2) / 3 % 2 == 0
+  material(:sky).0.mix(material(:hollow).0, grain % 20 + if is_dark { 32 } else { 0 })
+}
+
+// Returns a row of gold tiles.
+pub fn gilding(columns: Size, support: ColorSupport) -> List<tui.Run> {
+  if not palette.has_rich_color(support) {
+    return [tui.Run { text: "-".repeat(columns), style: palette.engraved(support) }]
+  }
+
+  List.filled_by(columns, column => two_tiles(gold_leaf(column, 0), gold_leaf(column, 1)))
+}
+
+fn gold_leaf(column: Int, row: Int) -> Rgb {
+  palette.gold.mix(material(:hollow).0, noise(column, row) % 20 + (column + row) % 2 * 20)
+}
+
+fn two_tiles(upper: Rgb, lower: Rgb) -> tui.Run {
+  tui.Run { text: "▀", style: tui.Style { color: upper.color(), background: lower.color() } }
+}

@@ -91,6 +91,12 @@ pub fn style(ink: Ink, now: Speech, support: ColorSupport) -> tui.Style {
   }
 }
 
+// Dark letters, cut into gold.
+pub fn engraved(support: ColorSupport) -> tui.Style {
+  if not has_rich_color(support) { return tui.Style { reverse: true, bold: true } }
+  tui.Style { color: rgb(0x0e0a14).color(), background: gold.color(), bold: true }
+}
+
 pub fn runs(line: [Span], now: Speech, support: ColorSupport) -> List<tui.Run> {
   claim result.size == line.size
   claim every at, span in line { result[at].text == span.text }

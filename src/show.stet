@@ -19,8 +19,6 @@ const time_between_size_checks = 250ms
 const usual_columns = 80
 const usual_rows = 24
 
-const question = "Enter for another history; any seed, again, back, next, year 78, or q to quit."
-
 const colors_off = "\u{1b}[0m"
 
 // What the viewer wants instead of this history, or after it.
@@ -184,7 +182,9 @@ fn Show.wait_for_reader(edit self) -> Command? {
 fn Show.ask_what_next(edit self, edit telling: Telling) -> Step {
   // With the output in a file or a pager, nobody at the keyboard would see the question.
   if @viewer.is_at_terminal and is_unwatched() { return :leave(:quit) }
-  io.write_stdout("\n" + @sheet().print([chronicle.plain(question)], telling.story.last_speech()))
+  io.write_stdout(
+    "\n" + @sheet().print([chronicle.plain(chronicle.question)], telling.story.last_speech())
+  )
   command = @viewer.ask() else return :leave(:quit)
   if command == :enter { return :leave(:history(telling.story.seed +% 1)) }
   telling.obey(command, history.last_season, :ask)

@@ -8,6 +8,7 @@ import ./pace
 import ./palette
 import ./scroll { Sheet }
 import ./speech { Speech }
+import ./warnings { Warning }
 
 const news_seasons = 48  // News stays up this long, unless there is more.
 
@@ -30,11 +31,11 @@ pub type Stage { pub readonly sheet: Sheet, scale: Size?, mosaic: Mosaic, mosaic
 // The layout depends on nothing but the sheet, whose last row is left free, to type on.
 pub fn Stage.new(sheet: Sheet) -> Stage {
   scale = scale_for(sheet)
-  warning_rows = if scale is some(size) { lettering.height(size) } else { 1 }
+  warning_height = if scale is some(size) { lettering.height(size) } else { 1 }
   hint_rows = if has_hint_row(sheet) { 1 } else { 0 }
 
   // The other three are for the title, the years and typing.
-  mosaic_rows = max(sheet.rows - warning_rows - hint_rows - news_rows(sheet.columns) - 3, 0)
+  mosaic_rows = max(sheet.rows - warning_height - hint_rows - news_rows(sheet.columns) - 3, 0)
   Stage { sheet, scale, mosaic: Mosaic.new(sheet.columns, mosaic_rows, sheet.support), mosaic_rows }
 }
 
@@ -63,14 +64,13 @@ fn scale_for(sheet: Sheet) -> Size? {
 pub fn Stage.draw(self, story: History, entries: [Entry], season: Size, hint: Hint) -> tui.Frame {
   now = story.seasons[season].speech
   var frame = tui.Frame.new((@sheet.columns, max(@sheet.rows - 1, 0)))
-  @put_centered(edit frame, 0, @runs(@heading(story), now))
+  put_centered(edit frame, 0, @runs(heading(story, @sheet), now))
   frame.put_frame(0, 1, @mosaic.draw(story, season))
 
-  warning = @runs(chronicle.warning_line(story.warning, now), now)
-  large = if @scale is some(scale) { lettering.enlarge(warning, scale) } else { [warning] }
+  large = warning_rows(story.warning, now, @sheet)
   status = @status(story, season, hint).map(line => @runs(line, now))
   news = @news(story, entries, season)
-  for at, row in large + status + news { @put_centered(edit frame, 1 + @mosaic_rows + at, row) }
+  for at, row in large + status + news { put_centered(edit frame, 1 + @mosaic_rows + at, row) }
 
   frame
 }
@@ -83,15 +83,21 @@ fn Stage.wrap(self, line: [Span], now: Speech) -> List<List<tui.Run>> {
   tui.wrap(@runs(line, now), @sheet.columns)
 }
 
-fn Stage.put_centered(self, edit frame: tui.Frame, row: Int, runs: [tui.Run]) {
-  frame.put_row(max(@sheet.columns - tui.row_width(runs), 0) / 2, row, runs)
+pub fn put_centered(edit frame: tui.Frame, row: Int, runs: [tui.Run]) {
+  frame.put_row(max(frame.columns - tui.row_width(runs), 0) / 2, row, runs)
+}
+
+// Returns the warning as it is heard now, as large as the sheet allows.
+pub fn warning_rows(warning: Warning, now: Speech, sheet: Sheet) -> List<List<tui.Run>> {
+  runs = palette.runs(chronicle.warning_line(warning, now), now, sheet.support)
+  if scale_for(sheet) is some(scale) { lettering.enlarge(runs, scale) } else { [runs] }
 }
 
 // On a narrow screen the title gives way, and then the seed, since a part of it is another seed.
-fn Stage.heading(self, story: History) -> Line {
+pub fn heading(story: History, sheet: Sheet) -> Line {
   label = chronicle.label(story)
-  if label.size > @sheet.columns { return [faint("invented")] }
-  if chronicle.title.size + 2 + label.size > @sheet.columns { return [faint(label)] }
+  if label.size > sheet.columns { return [faint("invented")] }
+  if chronicle.title.size + 2 + label.size > sheet.columns { return [faint(label)] }
   [gold(chronicle.title), faint("  {label}")]
 }
 

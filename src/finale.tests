@@ -1,0 +1,142 @@
+import colors { ColorSupport }
+import ./archive
+import ./onlooker
+
+const usual = Sheet { columns: 80, rows: 24, support: :true_color }
+
+// Returns the words on the screen, so a sentence is only found in them if none of it is broken.
+fn reading(frame: tui.Frame) -> Text { frame.text().words().list().join(" ") }
+
+fn sentences(story: History) -> List<Text> {
+  chronicle.ending(story).map(line => chronicle.text_of(line)) + [chronicle.question]
+}
+
+fn expect_whole_text(story: History, sheet: Sheet) {
+  frame = draw(story, question_line, sheet)
+  (shown, told) = (reading(frame), sentences(story))
+  for sentence in told[..4] + told[6..] { expect shown.contains(sentence) }
+  expect frame.text().lines()[0].contains("invented")
+  expect shown.contains(told[4]) == shown.contains(told[5])
+  if shown.contains(told[4]) { return }
+
+  // The trails are only left out if they need more rows than have no words on them.
+  needed = told[4..6].sum(trail => tui.wrap([tui.Run { text: trail }], sheet.columns).size)
+  wordy =
+    frame.text().lines().count(row => row.bytes.any(byte => byte.is_letter() or byte.is_digit()))
+  expect sheet.columns < 80 and needed > frame.rows - wordy and not shown.contains("became")
+}
+
+test "from 30 by 24 up the text is all there at once, and so are the trails if they fit" (
+  seed: u64,
+  more_columns: u8,
+  more_rows: u8,
+) {
+  story = History.invent(seed)
+  for (columns, rows) in [(30, 24), (80, 24), (30 + Int(more_columns), 24 + Int(more_rows) % 30)] {
+    expect_whole_text(story, Sheet { columns, rows, support: :plain })
+  }
+}
+
+test "a long trail and a long seed are whole at every width" {
+  story = History.invent(each(u64(2601), u64.max_value()))
+  for columns in 30..=90 { expect_whole_text(story, Sheet { ..usual, columns }) }
+}
+
+test "wherever the words land, the ending fits in 30 by 24 with the longest names and seed" {
+  warning = each(archive.all)
+  for verb in warning.verb.readings {
+    for noun in warning.noun.readings {
+      arrived = "{verb.spelling} THE {noun.spelling}"
+      lines: List<Text> = [
+        "invented",
+        arrived,
+        "The message reaches Bernadette, twelfth Keeper of the Words: {arrived}.",
+        "Solemnly, she {verb.sense.replace("_", noun.sense)}",
+        noun.sequel,
+        warning.disaster,
+        "Goody Prewitt had said {warning.first_text()}. "
+          + "This was an invented history, seed {u64.max_value()}.",
+        chronicle.question,
+      ]
+
+      expect lines.sum(line => wrap_evenly([plain(line)], 30).size) <= 24 - free_rows
+    }
+  }
+}
+
+test "a line is wrapped evenly, and only at spaces" {
+  rows = wrap_evenly([plain("It is the second-best "), faint("pail"), plain(".")], 26)
+  expect rows.map(row => chronicle.text_of(row)) == ["It is the", "second-best pail."]
+}
+
+test "the lines appear one at a time, and nothing that is on the screen moves" (
+  seed: u64,
+  more_columns: u8,
+  more_rows: u8,
+) {
+  story = History.invent(seed)
+  sheet = Sheet { columns: 30 + more_columns % 100, rows: 24 + more_rows % 20, support: :ansi16 }
+  whole = draw(story, question_line, sheet)
+  (last_rows, last_words, told) = (whole.runs(), reading(whole), sentences(story))
+  for last_told in 0..question_line {
+    frame = draw(story, last_told, sheet)
+    for at, row in frame.runs() { expect row.is_empty() or row == last_rows[at] }
+    shown = reading(frame)
+    for line, sentence in told {
+      expect shown.contains(sentence) == (line <= last_told and last_words.contains(sentence))
+    }
+  }
+}
+
+test "the warning that arrived is as large as it was, and every spelling is in its last color" {
+  (columns, rows, scale): (Size, Size, Size?) =
+    each((30, 24, none), (79, 24, none), (80, 24, 1), (159, 48, 1), (160, 48, 2))
+  story = History.invent(each(u64(0), 2, 2601))
+  cells = onlooker.cells(draw(story, question_line, Sheet { columns, rows, support: :ansi16 }))
+  arrived = onlooker.warning_to_see(story.warning, story.seasons[1200].speech, :ansi16)
+  if scale is some(size) {
+    bottom =
+      cells.find_last_where(row => row.any(cell => cell.glyph == '█')) else panic("no letters")
+    expect onlooker.read_large_words(cells[bottom + 1 - 3 * size..bottom + 1], size) == arrived
+  } else {
+    expect cells.any(row => onlooker.read_words(row) == arrived)
+  }
+
+  words = cells.flat_map(row => onlooker.read_words(row))
+  onlooker.expect_colors(words, story.warning, story.seasons[1200].speech, :ansi16)
+}
+
+test "the deed is the only text that is on a bright ground" {
+  sheet = Sheet {
+    columns: each(30, 80),
+    rows: 24,
+    support: each(ColorSupport.ansi16, :ansi256, :true_color),
+  }
+
+  story = History.invent(u64(each(0..4)))
+  runs = draw(story, question_line, sheet).runs().join([])
+  bright = runs.filter(run => {
+    (run.style.reverse or run.style.background != :usual) and run.text.bytes.any(b => b.is_letter())
+  })
+
+  expect bright.map(run => Text(run.text.trim())).join(" ") == sentences(story)[1]
+}
+
+test "the mouth is whole where there is room for it, and otherwise absent" {
+  (story, columns) = (History.invent(0), each(30, 80, 120))
+  for rows in 24..50 {
+    text = draw(story, 0, Sheet { columns, rows, support: :ansi16 }).text()
+    face = text.lines().filter(row => row.contains("::"))
+    expect face == Mosaic.new(columns, face.size, :ansi16).draw(story, 1200).text().lines()
+    expect if face.is_empty() { rows < 49 } else { face.size >= 13 and text.contains("AW+EE+OO") }
+  }
+}
+
+test "a screen of any size can be drawn, and a short one still has the question" (
+  columns: u8,
+  rows: u8,
+  support: ColorSupport,
+) {
+  frame = draw(History.invent(7), question_line, Sheet { columns, rows: rows / 4, support })
+  expect columns < 30 or rows / 4 < 6 or reading(frame).ends_with(chronicle.question)
+}
