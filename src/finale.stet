@@ -1,6 +1,6 @@
 // The ending's own screen: the warning as it arrived, what was done about it, and how it got there.
 import extra/tui
-import ./chronicle { Line, Span, faint, plain }
+import ./chronicle { Line, Span, faint }
 import ./history { History }
 import ./mosaic { Mosaic }
 import ./palette
@@ -119,7 +119,7 @@ fn wrap(words: [Line], columns: Size) -> List<Line> {
       rows.push(word)
       used = size
     } else {
-      rows[rows.size - 1] += [plain(" ")] + word
+      rows[rows.size - 1] += [Span { text: " ", ink: word[0].ink }] + word
       used += 1 + size
     }
   }

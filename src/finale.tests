@@ -1,5 +1,6 @@
 import colors { ColorSupport }
 import ./archive
+import ./chronicle { plain }
 import ./onlooker
 
 const usual = Sheet { columns: 80, rows: 24, support: :true_color }

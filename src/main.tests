@@ -7,6 +7,7 @@ import unix { SignalKind }
 import extra/tui
 import server/scenarios { HostProcess, becomes_true, run_command, start_command }
 import ./chronicle
+import ./finale
 import ./history { History }
 import ./mosaic { Mosaic }
 import ./onlooker
@@ -480,7 +481,7 @@ test "Enter pauses and resumes, s skips to the end, and q quits" with scenarios 
     expect screen(process).contains("Year   3") and not screen(process).contains("Paused.")
 
     type_line(process, "s")
-    expect screen(process).contains("Year 300") and screen(process).contains("Solemnly, she ")
+    expect screen(process).contains("Solemnly, she ") and screen(process).contains(question)
     expect process.exit_code() is none
 
     type_line(process, "12")
@@ -783,5 +784,95 @@ test "the last question names the moves, and breaks no word on a narrow screen" 
     watch_for(1s)
     expect screen(process, 30).words().list().join(" ").ends_with(question)
     process.signal(:kill)
+  })
+}
+
+const ending_of_seed_0: List<Text> = [
+  "The message reaches Tamsin, twelfth Keeper of the Words: MOANED THE BOUGHT.",
+  "Solemnly, she kneels before all that was bought on Tuesday and moans, on one note, for eleven "
+    + "hours.",
+  "The shop will not take any of it back.",
+  "At the quay, the rope parts. All that they own sets off for Norway.",
+  trails_of_seed_0[0],
+  trails_of_seed_0[1],
+  "Old Maud had said MIND THE BOAT. This was an invented history, seed 0.",
+  question,
+]
+
+// Returns the sentences of seed 0's ending that are on the screen, with no word broken.
+fn ending_shown(process: HostProcess, columns: tui.Dimension = 80) -> List<Text> {
+  words = screen(process, columns).words().list().join(" ")
+  ending_of_seed_0.filter(sentence => words.contains(sentence))
+}
+
+test "after a skip the whole ending is on the screen, and it follows the window" with scenarios {
+  with_tool(() => {
+    process = start_command("0", has_terminal: true)
+    type_line(process, "s")
+    frame = onlooker.terminal_after(process.terminal_output(), 80, 24)
+    expect frame.text().lines()[0].trim()
+      == "THE THREE HUNDRED YEAR WARNING  an invented history, seed 0"
+    expect onlooker.read_large_words(onlooker.cells(frame)[4..7], 1).map(word => word.text)
+      == ["MOANED", "THE", "BOUGHT"]
+    expect ending_shown(process) == ending_of_seed_0
+    expect_silence(process, 10s)
+
+    process.resize(30, 24)
+    watch_for(1s)
+    narrow = screen(process, 30).lines().map(row => Text(row.trim()))
+    expect narrow[0] == "an invented history, seed 0" and narrow.has("MOANED THE BOUGHT")
+    expect ending_shown(process, 30) == ending_of_seed_0[..4] + ending_of_seed_0[6..]
+    expect_silence(process, 10s)
+    process.signal(:kill)
+  })
+}
+
+test "seed 2601, with its long trail, also fits in 80 by 24" with scenarios {
+  with_tool(() => {
+    process = start_command("2601", has_terminal: true)
+    type_line(process, "s")
+    shown = screen(process).words().list().join(" ")
+    expect shown.starts_with("THE THREE HUNDRED YEAR WARNING") and shown.ends_with(question)
+    for line in chronicle.ending(History.invent(2601)) {
+      expect shown.contains(chronicle.text_of(line))
+    }
+
+    process.signal(:kill)
+  })
+}
+
+test "the ending gains a line every two and a half seconds, even as the window changes"
+    with scenarios {
+  sim.set_max_delay(0ms)  // Otherwise each line comes a little late, and that adds up.
+  story = History.invent(0)
+  with_tool(() => {
+    process = start_command("0", has_terminal: true)
+    type_line(process, "y 300")
+    type_line(process, "")
+    var columns: tui.Dimension = 80
+    for line in 0..8 {
+      expect ending_shown(process, columns) == ending_of_seed_0[..line + 1]
+      columns += 3
+      process.resize(columns, 24)
+      watch_for(1s)
+      expect onlooker.terminal_after(process.terminal_output(), columns, 24).runs()[..22]
+        == finale.draw(story, line, Sheet { columns, rows: 24, support: :ansi16 }).runs()
+      watch_for(1350ms)
+      expect ending_shown(process, columns) == ending_of_seed_0[..line + 1]
+      watch_for(150ms)
+    }
+
+    process.signal(:kill)
+  })
+}
+
+test "on a screen, piped moves wait for the last question, and the last one ends the program"
+    with scenarios {
+  with_tool(() => {
+    process = start_command("0", piped_input: "y 100\nn\n", has_terminal: true)
+    watch_for(1m)
+    expect process.exit_code() is none
+    expect process.wait_for_exit(2m) == 0 and process.terminal_output().contains("Solemnly, she ")
+    expect screen(process).contains("Year 129") and not screen(process).contains("Paused.")
   })
 }

@@ -1,12 +1,13 @@
 // Animates a terminal by printing whole lines over the last ones.
 import extra/tui
 import ./chronicle { Entry }
+import ./finale
 import ./history { History }
 import ./scroll { Sheet }
 import ./stage { Hint, Stage }
 
 const go_to_top = "\u{1b}[H"
-const erase_line = "\u{1b}[2K"
+const erase_below = "\u{1b}[J"
 const save_cursor = "\u{1b}7"
 const restore_cursor = "\u{1b}8"
 const hide_cursor = "\u{1b}[?25l"
@@ -18,6 +19,9 @@ fn go_to_row(row: Size) -> Text { "\u{1b}[{row}d" }
 // A shell, or the echo of typing, can move the screen at any time. So the rows take turns to be
 // printed again even if they haven't changed, and all of them are within this many seasons.
 const seasons_to_mend = 8
+
+// All that a picture depends on, besides its history and its sheet.
+pub type Slide = season(Size, Hint) | ending(last_told: Size)
 
 // `shown` has the lines that were last put on the screen.
 pub type Projector { stage: Stage, shown: List<Text> = [] }
@@ -36,31 +40,44 @@ pub fn Projector.forget_screen(edit self) { @shown.clear() }
 // Returns false if the window has changed since the last picture.
 pub fn Projector.fits(self, sheet: Sheet) -> Bool { sheet == @stage.sheet }
 
-// Returns what to print to show this season. The cursor ends up on the last row.
+// Returns what to print to show this slide. The cursor ends up on the row under it.
 pub fn Projector.show(
   edit self,
   story: History,
   entries: [Entry],
-  season: Size,
-  hint: Hint,
+  slide: Slide,
   sheet: Sheet,
 ) -> Text {
   if not @fits(sheet) { self = Projector.new(sheet) }
-  rows = @stage.draw(story, entries, season, hint).runs()
-  lines = rows.map(
+  frame = match slide {
+    :season(season, hint) => @stage.draw(story, entries, season, hint)
+    :ending(last_told) => finale.draw(story, last_told, sheet)
+  }
+
+  lines = frame.runs().map(
     row => tui.format_runs(row, sheet.support) + " ".repeat(sheet.columns - tui.row_width(row))
   )
 
+  // The ending has fewer rows than a season, so going between them moves the row for typing.
+  if @shown.size != lines.size { @forget_screen() }
+
   var printed = ""
   for row, line in lines {
-    is_its_turn = row % seasons_to_mend == season % seasons_to_mend
-    if is_its_turn or @shown.get(row) != line { printed.add(line) }
+    if slide.mends(row) or @shown.get(row) != line { printed.add(line) }
     printed.add("\n")
   }
 
   // Except in a fresh start, the cursor goes back to the end of whatever is being typed.
-  go_back = "{restore_cursor}{go_to_row(sheet.rows)}"
-  (before, after) = if @shown.is_empty() { ("", erase_line) } else { (save_cursor, go_back[..]) }
+  go_back = "{restore_cursor}{go_to_row(lines.size + 1)}"
+  (before, after) = if @shown.is_empty() { ("", erase_below) } else { (save_cursor, go_back[..]) }
   @shown = lines
   "{hide_cursor}{before}{go_to_top}{printed}{after}{show_cursor}"
+}
+
+// The ending is drawn so seldom that its rows needn't take turns.
+fn Slide.mends(self, row: Size) -> Bool {
+  match self {
+    :season(season, _) => row % seasons_to_mend == season % seasons_to_mend
+    :ending(_) => true
+  }
 }

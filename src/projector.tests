@@ -21,14 +21,14 @@ test "whatever else is printed, two years later the picture is whole and the cur
   (story, first) = (History.invent(0), Int(at) % 1190)
   entries = chronicle.entries(story)
   var film = Projector.new(sheet)
-  var printed = film.show(story, entries, first, :blank, sheet)
+  var printed = film.show(story, entries, :season(first, :blank), sheet)
   for upset in upsets { printed.add(upset.printed()) }
   last = first + 2 * 4
   for season in first + 1..=last {
-    printed.add(film.show(story, entries, season, :blank, sheet))
+    printed.add(film.show(story, entries, :season(season, :blank), sheet))
   }
 
-  // The ending is printed wherever the cursor is, so a mark there mustn't be in the picture.
+  // Typing is echoed wherever the cursor is, so a mark there mustn't be in the picture.
   shown = onlooker.terminal_after("{printed}\r?", 80, 24)
   expect shown.runs()[..23] == Stage.new(sheet).draw(story, entries, last, :blank).runs()
   expect shown.text().lines()[23].starts_with("?")
@@ -39,8 +39,35 @@ test "what is being typed stays where it is while the years go by" {
   entries = chronicle.entries(story)
   var film = Projector.new(sheet), printed = ""
   for season, key in "1234567890".char_list() {
-    printed.add("{film.show(story, entries, season, :blank, sheet)}{key}")
+    printed.add("{film.show(story, entries, :season(season, :blank), sheet)}{key}")
   }
 
   expect onlooker.terminal_after(printed, 80, 24).text().lines()[23].trim_end() == "1234567890"
+}
+
+test "nothing scrolls in the ending, even as lines are typed, and none of them is left behind" {
+  story = History.invent(0)
+  entries = chronicle.entries(story)
+  var film = Projector.new(sheet)
+  var printed = film.show(story, entries, :season(1200, :paused), sheet)
+  for line in 0..=finale.question_line {
+    printed.add("{film.show(story, entries, :ending(line), sheet)}boat\n")
+    film.forget_screen()
+  }
+
+  printed.add(film.show(story, entries, :ending(finale.question_line), sheet))
+  var pane = tui.Pane.new(80, 24, 0)
+  _ = pane.push(printed.replace("\n", "\r\n").bytes)
+  expect pane.lines_scrolled == 0
+  expect pane.frame(0).runs() == finale.draw(story, finale.question_line, sheet).runs() + [[], []]
+}
+
+test "what is being typed stays where it is while the ending is told" {
+  story = History.invent(0)
+  var film = Projector.new(sheet), printed = ""
+  for line, key in "year 278".char_list() {
+    printed.add("{film.show(story, [], :ending(line), sheet)}{key}")
+  }
+
+  expect onlooker.terminal_after(printed, 80, 24).text().lines()[22].trim_end() == "year 278"
 }

@@ -4,9 +4,10 @@ import sockets
 import tasks
 import terminal
 import ./chronicle { Entry, Line }
+import ./finale
 import ./history { History }
 import ./pace
-import ./projector { Projector }
+import ./projector { Projector, Slide }
 import ./scroll { Sheet }
 import ./stage { Hint }
 import ./travel
@@ -125,17 +126,17 @@ fn Telling.obey(edit self, command: Command, season: Size, onward: Step) -> Step
 
 fn Show.play(edit self, edit telling: Telling, season: Size) -> Step {
   deadline = Clock.monotonic() + time_on_screen(telling.story, season)
-  hint = if season == history.last_season { Hint.blank } else { Hint.playing }
+  slide = Slide.season(season, if season == history.last_season { :blank } else { :playing })
   if telling.medium is :scroll {
     news = scroll.season(telling.story, telling.entries, season, @sheet())
     if not news.is_empty() { io.write_stdout(news) }
-  } else if not telling.is_hurried or season == history.last_season {
-    @project(edit telling, season, hint)
+  } else if not telling.is_hurried {
+    @project(edit telling, slide)
   }
 
   onward = step_after(season)
   if telling.is_hurried { return onward }
-  command = @hold(edit telling, season, hint, deadline) else return onward
+  command = @hold(edit telling, slide, deadline) else return onward
   if command == :enter { :pause(season) } else { telling.obey(command, season, onward) }
 }
 
@@ -152,8 +153,9 @@ fn Show.pause(edit self, edit telling: Telling, season: Size) -> Step {
     io.write_stdout("{Hint.paused.full}\n")
   }
 
-  @project(edit telling, season, :paused)
-  command = @hold(edit telling, season, :paused, deadline: none) else {
+  slide = Slide.season(season, :paused)
+  @project(edit telling, slide)
+  command = @hold(edit telling, slide, deadline: none) else {
     // Someone who closes a terminal's input may still be watching, but a pipe has had its say.
     return if @viewer.is_at_terminal { step_after(season) } else { :leave(:quit) }
   }
@@ -162,59 +164,59 @@ fn Show.pause(edit self, edit telling: Telling, season: Size) -> Step {
 }
 
 fn Show.recite(edit self, edit telling: Telling, line: Size) -> Step {
-  io.write_stdout(@sheet().print(telling.ending[line], telling.story.last_speech()))
-  if edit telling.medium is :film(film) { film.forget_screen() }
-  onward: Step = if line + 1 < telling.ending.size { :recite(line + 1) } else { :ask }
-  if telling.is_hurried { return onward }
-  command = @wait_for_reader() else return onward
-  telling.obey(command, history.last_season, onward)
-}
-
-// Leaves time to read a line of the ending, unless a command is typed first.
-fn Show.wait_for_reader(edit self) -> Command? {
   deadline = Clock.monotonic() + time_to_read_line
-  loop {
-    command = try @viewer.listen_until(deadline)
-    if command != :unknown { return command }
+  is_last = line == telling.ending.size - 1
+  if telling.medium is :scroll {
+    io.write_stdout(@sheet().print(telling.ending[line], telling.story.last_speech()))
+  } else if not telling.is_hurried or is_last {
+    @project(edit telling, :ending(line))
   }
+
+  onward: Step = if is_last { :ask } else { :recite(line + 1) }
+  if telling.is_hurried { return onward }
+  command = @hold(edit telling, :ending(line), deadline) else return onward
+  telling.obey(command, history.last_season, onward)
 }
 
 fn Show.ask_what_next(edit self, edit telling: Telling) -> Step {
   // With the output in a file or a pager, nobody at the keyboard would see the question.
   if @viewer.is_at_terminal and is_unwatched() { return :leave(:quit) }
-  io.write_stdout(
-    "\n" + @sheet().print([chronicle.plain(chronicle.question)], telling.story.last_speech())
-  )
-  command = @viewer.ask() else return :leave(:quit)
+  command = @put_question(edit telling) else return :leave(:quit)
   if command == :enter { return :leave(:history(telling.story.seed +% 1)) }
   telling.obey(command, history.last_season, :ask)
 }
 
-// Keeps a season on the screen until a command is typed or the deadline comes.
-fn Show.hold(
-  edit self,
-  edit telling: Telling,
-  season: Size,
-  hint: Hint,
-  deadline: MonotonicTime?,
-) -> Command? {
-  loop {
-    command = try @wait_for_line(edit telling, season, hint, deadline)
+// Returns the answer, or none if the input ends first.
+fn Show.put_question(edit self, edit telling: Telling) -> Command? {
+  if telling.medium is :scroll {
+    question = @sheet().print([chronicle.plain(chronicle.question)], telling.story.last_speech())
+    io.write_stdout("\n{question}")
+    return @viewer.ask()
+  }
 
-    // Any line pushes the picture up, even one that isn't a command.
+  slide = Slide.ending(finale.question_line)
+  @project(edit telling, slide)
+  @hold(edit telling, slide, deadline: none)
+}
+
+// Keeps a slide on the screen until a command is typed or the deadline comes.
+fn Show.hold(edit self, edit telling: Telling, slide: Slide, deadline: MonotonicTime?) -> Command? {
+  loop {
+    command = try @wait_for_line(edit telling, slide, deadline)
+
+    // Any line is echoed on the screen, even one that isn't a command.
     if edit telling.medium is :film(film) { film.forget_screen() }
     if command != :unknown { return command }
-    @project(edit telling, season, hint)
+    @project(edit telling, slide)
   }
 }
 
-// Keeps a season at the window's size, until a line is typed or the deadline comes. With no
+// Keeps a slide at the window's size, until a line is typed or the deadline comes. With no
 // deadline, it takes a line from a pipe too, and gives up when the input ends.
 fn Show.wait_for_line(
   edit self,
   edit telling: Telling,
-  season: Size,
-  hint: Hint,
+  slide: Slide,
   deadline: MonotonicTime?,
 ) -> Command? {
   loop {
@@ -228,16 +230,18 @@ fn Show.wait_for_line(
 
     if command is not none { return command }
     if tasks.is_canceled() or (deadline is none and @viewer.has_left) { return none }
-    if telling.medium is :film(film) and not film.fits(@sheet()) {
-      @project(edit telling, season, hint)
-    }
+    if telling.medium is :film(film) and not film.fits(@sheet()) { @project(edit telling, slide) }
   }
 }
 
-fn Show.project(self, edit telling: Telling, season: Size, hint: Hint) {
+fn Show.project(self, edit telling: Telling, slide: Slide) {
   if edit telling.medium is :film(film) {
-    shown_hint = if @viewer.can_interrupt() { hint } else { Hint.blank }
-    io.write_stdout(film.show(telling.story, telling.entries, season, shown_hint, @sheet()))
+    shown: Slide = match slide {
+      :season(season, _) if not @viewer.can_interrupt() => :season(season, :blank)
+      else => slide
+    }
+
+    io.write_stdout(film.show(telling.story, telling.entries, shown, @sheet()))
   }
 }
 

@@ -50,6 +50,12 @@ resize(terminal, 300, 100)
 read_until(terminal, "Paused.")
 os.write(terminal, b"ip\n")
 read_until(terminal, "or q to quit.")
+resize(terminal, 400, 120)
+read_until(terminal, "or q to quit.")
+os.write(terminal, b"b\n")
+read_until(terminal, "Year 281")
+os.write(terminal, b"y 300\n\n")
+read_until(terminal, "Solemnly, she ")
 os.write(terminal, b"q\n")
 assert exit_code(pid, terminal) == 0
 
