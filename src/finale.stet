@@ -18,6 +18,9 @@ const free_rows = 2
 const least_mouth_rows = 13  // With fewer, a cluster could lose its name.
 const plaque_margin = 2
 
+// Ordinary spaces are dropped from the end of a row, even if they are gold.
+const hard_space = "\u{a0}"
+
 type Row = List<tui.Run>
 
 // A row of the screen, which is blank until this line of the ending is told.
@@ -29,7 +32,10 @@ fn cued(line: Size, rows: [Row]) -> List<Cued> { rows.map(row => Cued { line, ro
 pub fn draw(story: History, last_told: Size, sheet: Sheet) -> tui.Frame {
   var frame = tui.Frame.new((sheet.columns, max(sheet.rows - free_rows, 0)))
   for at, Cued { line, row } in lay_out(story, sheet, frame.rows) {
-    if line <= last_told { stage.put_centered(edit frame, at, row) }
+    // On a tiny screen a row that is too wide is left out, since a part of a seed is another seed.
+    if line <= last_told and tui.row_width(row) <= sheet.columns {
+      stage.put_centered(edit frame, at, row)
+    }
   }
 
   frame
@@ -93,7 +99,8 @@ fn plaque(text: [Row], has_edges: Bool, sheet: Sheet) -> List<Row> {
   width = min(widest + 2 * plaque_margin, sheet.columns)
   face: List<Row> = text.map(row => {
     words = row.map(run => run.text).join("")
-    centered = words.pad_start((width + words.size) / 2).pad_end(width)
+    indented = words.pad_start((width + words.size) / 2)
+    centered = indented + hard_space.repeat(max(width - indented.size, 0))
     [tui.Run { text: centered, style: palette.engraved(sheet.support) }]
   })
 

@@ -5,8 +5,7 @@ import ./onlooker
 
 const usual = Sheet { columns: 80, rows: 24, support: :true_color }
 
-// Returns the words on the screen, so a sentence is only found in them if none of it is broken.
-fn reading(frame: tui.Frame) -> Text { frame.text().words().list().join(" ") }
+fn reading(frame: tui.Frame) -> Text { onlooker.prose(frame.text()) }
 
 fn sentences(story: History) -> List<Text> {
   chronicle.ending(story).map(line => chronicle.text_of(line)) + [chronicle.question]
@@ -120,7 +119,7 @@ test "the deed is the only text that is on a bright ground" {
     (run.style.reverse or run.style.background != :usual) and run.text.bytes.any(b => b.is_letter())
   })
 
-  expect bright.map(run => Text(run.text.trim())).join(" ") == sentences(story)[1]
+  expect onlooker.prose(bright.map(run => run.text).join(" ")) == sentences(story)[1]
 }
 
 test "the mouth is whole where there is room for it, and otherwise absent" {

@@ -801,7 +801,7 @@ const ending_of_seed_0: List<Text> = [
 
 // Returns the sentences of seed 0's ending that are on the screen, with no word broken.
 fn ending_shown(process: HostProcess, columns: tui.Dimension = 80) -> List<Text> {
-  words = screen(process, columns).words().list().join(" ")
+  words = onlooker.prose(screen(process, columns))
   ending_of_seed_0.filter(sentence => words.contains(sentence))
 }
 
@@ -831,7 +831,7 @@ test "seed 2601, with its long trail, also fits in 80 by 24" with scenarios {
   with_tool(() => {
     process = start_command("2601", has_terminal: true)
     type_line(process, "s")
-    shown = screen(process).words().list().join(" ")
+    shown = onlooker.prose(screen(process))
     expect shown.starts_with("THE THREE HUNDRED YEAR WARNING") and shown.ends_with(question)
     for line in chronicle.ending(History.invent(2601)) {
       expect shown.contains(chronicle.text_of(line))

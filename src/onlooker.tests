@@ -159,3 +159,6 @@ pub fn terminal_after(printed: Str, columns: tui.Dimension, rows: tui.Dimension)
   _ = pane.push(printed.replace("\n", "\r\n").bytes)
   pane.frame(0)
 }
+
+// Returns the words with one space between each, so a sentence is only found if none is broken.
+pub fn prose(text: Str) -> Text { text.replace("\u{a0}", " ").words().list().join(" ") }

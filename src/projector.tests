@@ -71,3 +71,10 @@ test "what is being typed stays where it is while the ending is told" {
 
   expect onlooker.terminal_after(printed, 80, 24).text().lines()[22].trim_end() == "year 278"
 }
+
+test "on the terminal, the deed's slab is as wide in its rows of text as at its edges" {
+  var film = Projector.new(sheet)
+  shown = onlooker.terminal_after(film.show(History.invent(0), [], :ending(1), sheet), 80, 24)
+  widths = onlooker.cells(shown).map(row => row.count(cell => cell.style.reverse))
+  expect widths.filter(width => width > 0) == [54, 54, 54, 54]
+}
