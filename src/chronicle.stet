@@ -128,10 +128,17 @@ fn seasons_with_news(spellings: [Text]) -> List<Size> {
 
   claim every season in 0..spellings.size { is_known(spellings, result, season) }
 
+  // The last news leaves a reader with the spelling that arrives.
+  claim if not spellings.is_empty() { leads_to(spellings, result, spellings.size - 1) }
+
   var seasons = List<Size>(), waver_ends = 0
   for season in 1..spellings.size {
     invariant every at in 0..spellings.size {
       if at < season or at <= waver_ends { is_known(spellings, seasons, at) }
+    }
+
+    invariant if not spellings.is_empty() {
+      leads_to(spellings, seasons, max(season - 1, waver_ends))
     }
 
     if season <= waver_ends or spellings[season] == spellings[season - 1] { continue }
@@ -148,6 +155,11 @@ spec fn is_known(spellings: [Text], with_news: [Size], season: Int) -> Bool {
     or any told in with_news { told <= season and spellings[told] == spellings[season] }
 }
 
+// This season's spelling is that of the last of the steps, or the first one if there are none.
+spec fn leads_to(spellings: [Text], steps: [Size], season: Int) -> Bool {
+  spellings[steps.last() else 0] == spellings[season]
+}
+
 // Returns the season in which the word comes forward again, if this change starts a waver.
 fn end_of_waver(spellings: [Text], first: Size) -> Size? {
   // A waver brings no spelling but the two that its first change names.
@@ -156,6 +168,8 @@ fn end_of_waver(spellings: [Text], first: Size) -> Size? {
       spellings[at] == spellings[first] or spellings[at] == spellings[first - 1]
     }
   }
+
+  claim if result is some(end) { spellings[end] == spellings[first] }
 
   back = try next_change(spellings, first)
   forward = try next_change(spellings, back)
@@ -189,9 +203,18 @@ fn describe_trail(spellings: [Text], ink: Ink) -> Line {
 // Given a word's spelling in each season, returns those whose news brought one that lasted, except
 // where that only repeats the step before.
 fn seasons_in_trail(spellings: [Text]) -> List<Size> {
+  // The trail ends with the spelling that arrives, and each of its steps was in the news.
+  claim if not spellings.is_empty() { leads_to(spellings, result, spellings.size - 1) }
+  claim every step in result { seasons_with_news(spellings).has(step) }
+
   news = seasons_with_news(spellings)
   var steps = List<Size>()
   for at, season in news {
+    invariant every step in steps { news.has(step) }
+    invariant if at == news.size and not spellings.is_empty() {
+      leads_to(spellings, steps, spellings.size - 1)
+    }
+
     is_brief = news.get(at + 1) is some(next)
       and history.year_of(next) - history.year_of(season) < lasting_years
     if not is_brief and spellings[season] != spellings[steps.last() else 0] { steps.push(season) }

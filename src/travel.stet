@@ -5,8 +5,28 @@ import ./history
 pub type Year = Int where 0 <= it <= history.years
 pub type Move = to_year(Year) | next | back
 
+spec fn has_word_news(entries: [Entry], season: Int) -> Bool {
+  any entry in entries { entry.topic == :words and entry.season == season }
+}
+
 // Returns the season that the move leads to.
 pub fn destination(move: Move, from: Size, entries: [Entry]) -> Size {
+  require from <= history.last_season, entries.all(entry => entry.season <= history.last_season)
+
+  claim result <= 1200
+  claim match move {
+    :to_year(year) => history.year_of(result) == year and result % 4 == 0
+    :next => result == 1200 or (result > from and has_word_news(entries, result))
+    :back => result == 0 or (result < from and has_word_news(entries, result))
+  }
+
+  // Stepping either way, the viewer never passes over any news about words.
+  claim if move is :next | :back {
+    every entry in entries {
+      if min(from, result) < entry.season < max(from, result) { entry.topic != :words }
+    }
+  }
+
   stops = entries.filter(entry => entry.topic == :words).map(entry => entry.season)
   match move {
     :to_year(year) => year * history.seasons_per_year
