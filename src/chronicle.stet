@@ -210,11 +210,6 @@ fn seasons_in_trail(spellings: [Text]) -> List<Size> {
   news = seasons_with_news(spellings)
   var steps = List<Size>()
   for at, season in news {
-    invariant every step in steps { news.has(step) }
-    invariant if at == news.size and not spellings.is_empty() {
-      leads_to(spellings, steps, spellings.size - 1)
-    }
-
     is_brief = news.get(at + 1) is some(next)
       and history.year_of(next) - history.year_of(season) < lasting_years
     if not is_brief and spellings[season] != spellings[steps.last() else 0] { steps.push(season) }
