@@ -773,6 +773,16 @@ test "with --scroll, a move prints its season once, and waits" with scenarios {
   })
 }
 
+test "with --scroll, the hint breaks no word on a narrow screen" with scenarios {
+  with_tool(() => {
+    process = start_command("0 --scroll", has_terminal: true)
+    process.resize(35, 24)
+    type_line(process, "")
+    expect onlooker.prose(screen(process, 35)).ends_with(Hint.paused.full)
+    process.signal(:kill)
+  })
+}
+
 const question = "Enter for another history; any seed, again, back, next, year 78, or q to quit."
 
 test "the last question names the moves, and breaks no word on a narrow screen" with scenarios {

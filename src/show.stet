@@ -9,6 +9,7 @@ import ./history { History }
 import ./pace
 import ./projector { Projector, Slide }
 import ./scroll { Sheet }
+import ./speech { Speech }
 import ./stage { Hint }
 import ./travel
 import ./viewer { Command, Viewer }
@@ -80,6 +81,8 @@ fn Show.sheet(self) -> Sheet {
   Sheet { ..usual, columns: if @is_film { columns } else { min(columns, usual_columns) }, rows }
 }
 
+fn Show.wrapped(self, text: Str) -> Text { @sheet().print([chronicle.plain(text)], Speech.first()) }
+
 fn Show.tell(edit self, story: History) -> Choice {
   var telling = Telling {
     story,
@@ -150,7 +153,7 @@ fn Show.visit(self, telling: Telling, season: Size) -> Step {
 
 fn Show.pause(edit self, edit telling: Telling, season: Size) -> Step {
   if telling.medium is :scroll and @viewer.can_interrupt() {
-    io.write_stdout("{Hint.paused.full}\n")
+    io.write_stdout(@wrapped(Hint.paused.full))
   }
 
   slide = Slide.season(season, :paused)
@@ -189,8 +192,7 @@ fn Show.ask_what_next(edit self, edit telling: Telling) -> Step {
 // Returns the answer, or none if the input ends first.
 fn Show.put_question(edit self, edit telling: Telling) -> Command? {
   if telling.medium is :scroll {
-    question = @sheet().print([chronicle.plain(chronicle.question)], telling.story.last_speech())
-    io.write_stdout("\n{question}")
+    io.write_stdout("\n{@wrapped(chronicle.question)}")
     return @viewer.ask()
   }
 
