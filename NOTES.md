@@ -68,7 +68,11 @@ None.
   Lines keep their places, nothing scrolls, and no word is broken, even at a hyphen. The mouth is
   whole or absent. A resized window is drawn again within a second, also at the question.
 - From 80 by 24 up, that screen has all of the ending at once. From 30 by 24 up it does too, except
-  that both trails are left out if they don't fit.
+  that both trails are left out if they don't fit. They still take their five seconds. A screen that
+  is too short for the rest loses the last lines, and keeps the question.
+- The ending's screen has the mouth of year 300 if the text leaves 13 rows for it, and otherwise
+  bands of tiles. Typing there is on the last row but one, so that Enter scrolls nothing. A command
+  that is half typed as the ending starts still works, though it is no longer shown.
 - In a picture made of characters, a spark is `*` or `x`, and `+` only joins names.
 - If only the output is redirected, the program tells one history and asks nothing.
 - Where lines are only added, the mouth is drawn at the start, at the end, and whenever the vowel of
