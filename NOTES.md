@@ -1,7 +1,11 @@
 # Notes
 
 ## Open questions about the spec
-None.
+- Should a warning that would arrive unchanged be told? In some histories both of its vowels end in
+  their own old homes, as those of BAIT THE LINE do in seed 4. The ticket for `--warning` and `w`
+  doesn't mention this, and rules 5 and 13 leave no way to tell it. So `4 --warning line` is refused,
+  and `w` passes over that warning. To tell it, rule 5 would have to go, and the ending would need
+  words for a Keeper who gets it right.
 
 ## Rules that must always hold
 1. A word changes exactly when its vowel crosses from one old home into another, and it is spelled
@@ -20,6 +24,8 @@ None.
     is watched straight through. Moving never changes what happens next.
 12. A word's trail runs from the word that was sent to the word that arrived, and each of its steps
     is in the news of that year.
+13. The choice of warning never changes what the vowels do.
+14. Naming a seed's own warning is the same as naming none.
 
 ## Other rules that a user would notice
 - On a terminal it prints whole lines over the last ones, and a command is a line. With `--scroll`
@@ -38,14 +44,23 @@ None.
 - A piece of news stays on the screen for twelve years, unless there is more on the same subject.
   At a given size of window, the news about words always starts on the same row. When there is none
   about the vowels, its place is blank.
-- The seed also picks the warning, one of eight in turn. A seed is any whole number from 0 to
+- Each seed has its own warning, one of eight in turn. A seed is any whole number from 0 to
   2^64 - 1, and the one after the last is 0. A random one is below 10,000.
+- Under another warning, the ancestor and the Keeper keep their names, and all that is about the
+  words follows the warning that is being told. `a` keeps that warning. A typed seed, even the
+  present one, or Enter at the last question, starts a seed with its own.
+- A `--warning` that is unknown, or that would arrive unchanged in the given seed, is refused with
+  one line on standard error and status 2. With no seed, the random one is a seed that changes it.
+- `w` works wherever `a` does. It silently passes over any warning that would arrive unchanged, and
+  if all the others would, it tells the present one again. The last question names it, and the
+  hints don't.
 - Both hints and the last question name the commands that move through time. Below 66 columns the
   hint has a row of its own, under the years, and below 45 it only gives their letters. The mouth
   gives up the rows that the text needs, and keeps one size and place for as long as the window does.
 - If the screen is too narrow for the label with its seed, the heading only says "invented".
-- Every history has at least four flights and one or two mergers. Each word goes through at least
-  three spellings, though one of them may end as it began.
+- Every history has at least four flights and one or two mergers. Each word of the seed's own warning
+  goes through at least three spellings, though one of them may end as it began. One word of another
+  warning may never change at all.
 - Year 0 stays up for six seconds, so that the opening can be read.
 - If something else moves the screen, as Ctrl-Z and `fg` do, the picture is whole again within two
   of its years. That waits while time stands still, in year 0 or a pause.
