@@ -1,7 +1,8 @@
+import ./archive
 import ./onlooker
 
 test "the news follows each word from how it left to how it arrived" (seed: u64) {
-  story = History.invent(seed)
+  story = each(onlooker.tellings(seed))
   for word in [story.warning.verb, story.warning.noun] {
     var spelling = copy word.first_spelling()
     for entry in respellings(story, word) {
@@ -93,7 +94,7 @@ fn word_news(story: History) -> List<(Size, Text)> {
 test "every change of a word is news in its season, the verb's first, but a waver only once" (
   seed: u64,
 ) {
-  story = History.invent(seed)
+  story = each(onlooker.tellings(seed))
   seen = warnings_seen(story)
   changes =
     changes_to_tell(seen.map(words => words[0])) + changes_to_tell(seen.map(words => words[2]))
@@ -105,7 +106,7 @@ test "every change of a word is news in its season, the verb's first, but a wave
 test "a reader of the news alone learns every spelling that the warning ever had, in order" (
   seed: u64,
 ) {
-  story = History.invent(seed)
+  story = each(onlooker.tellings(seed))
   (seen, news) = (warnings_seen(story), word_news(story))
   var believed = seen[0], learned: List<List<Text>> = [seen[0]]
   for pieces in news.chunks_by(piece => piece.0) {
@@ -125,7 +126,7 @@ test "a reader of the news alone learns every spelling that the warning ever had
 }
 
 test "the descendant acts on the words that arrived" (seed: u64) {
-  story = History.invent(seed)
+  story = each(onlooker.tellings(seed))
   lines = ending(story).map(line => text_of(line))
   [verb, _, noun] = story.warning.text(story.last_speech()).words().list() else panic("three words")
   deed = story.warning.verb.readings.first_where(reading => reading.spelling == verb)
@@ -157,19 +158,32 @@ test "ten years are counted by the printed years, and not by seasons" {
   expect trail_of([("A", 4), ("B", 39), ("A", 1)]) == "A held on."
 }
 
-fn trails_told(seed: u64) -> List<Text> {
-  ending(History.invent(seed))[4..6].map(line => text_of(line))
-}
+fn trails_told(story: History) -> List<Text> { ending(story)[4..6].map(line => text_of(line)) }
 
 test "the ending has each word's trail, the verb's first" {
-  expect trails_told(2) == [
+  expect trails_told(History.invent(2)) == [
     "SEE became SIGH in 57, SAY in 80, SIGH in 152, SAY in 241.",
     "FLAW became FLY in 6, FLAY in 64, FLEA in 86, FLY in 127, FLAW in 158, FLOE in 208.",
   ]
 
-  expect trails_told(2601)[0]
+  expect trails_told(History.invent(2601))[0]
     == "FLEE became FLY in 26, FLAY in 60, FLEE in 87, FLAY in 122, "
       + "FLEE in 141, FLAY in 159, FLEE in 174, FLAY in 195, FLEE in 216, FLY in 266."
+}
+
+test "a word of another warning may never change, and then it has no news and held on" {
+  story = History.invent(44).with_warning(archive.for_seed(3)) else panic("LINE changes")
+  expect respellings(story, story.warning.verb).is_empty()
+  expect trails_told(story)[0] == "BAIT held on."
+}
+
+test "under any warning, the news of the vowels and the people's names are the seed's" (seed: u64) {
+  own = History.invent(seed)
+  of_vowels = entries(own).filter(entry => entry.topic == :vowels)
+  for story in onlooker.tellings(seed) {
+    expect entries(story).filter(entry => entry.topic == :vowels) == of_vowels
+    expect opening(story)[1][0] == opening(own)[1][0] and ending(story)[0][0] == ending(own)[0][0]
+  }
 }
 
 test "in seed 2, all of SEE's trail is in the ink of AY, which swallowed EE" {
@@ -192,9 +206,9 @@ fn steps_to_tell(spellings: [Text]) -> List<Change> {
 test "a trail runs from the word that was sent to the one that arrived, by way of its news" (
   seed: u64,
 ) {
-  story = History.invent(seed)
+  story = each(onlooker.tellings(seed))
   (seen, news) = (warnings_seen(story), word_news(story))
-  for at, told in trails_told(seed) {
+  for at, told in trails_told(story) {
     spellings = seen.map(words => words[2 * at])
     steps = steps_to_tell(spellings)
     listed = steps.map(step => "{step.to} in {step.season / 4}").join(", ")

@@ -42,6 +42,17 @@ test "a long trail and a long seed are whole at every width" {
   for columns in 30..=90 { expect_whole_text(story, Sheet { ..usual, columns }) }
 }
 
+test "the text is all there under any other warning too" (seed: u64) {
+  for story in onlooker.tellings(seed) {
+    for columns in [30, 80] { expect_whole_text(story, Sheet { ..usual, columns }) }
+  }
+}
+
+test "the longest trails of the first 10,000 seeds, under any warning, are whole at every width" {
+  story = History.invent(8473).with_warning(archive.for_seed(3)) else panic("it is changed")
+  for columns in 30..=90 { expect_whole_text(story, Sheet { ..usual, columns }) }
+}
+
 test "wherever the words land, the ending fits in 30 by 24 with the longest names and seed" {
   warning = each(archive.all)
   for verb in warning.verb.readings {

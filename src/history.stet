@@ -59,6 +59,13 @@ pub fn History.invent(seed: u64) -> History uses nothing {
   }
 }
 
+// Returns this history with another warning handed down in it, or none if that one would arrive
+// unchanged. It can't be drafted again to suit the warning, since the vowels have to do the same.
+pub fn History.with_warning(self, warning: Warning) -> History? {
+  if not warning.is_garbled(@last_speech()) { return none }
+  History { ..self, warning }
+}
+
 pub fn History.last_speech(self) -> Speech { @seasons[last_season].speech }
 
 fn draft(warning: Warning, take rng: Rng) -> List<Season> {

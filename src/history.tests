@@ -118,3 +118,23 @@ test "every event is something that the vowels are seen to do" (seed: u64) {
     }
   }
 }
+
+test "another warning goes through the same seasons, unless it would arrive unchanged" (seed: u64) {
+  story = History.invent(seed)
+  expect story.with_warning(story.warning) == story
+  for warning in archive.all {
+    arrived = onlooker.warning_to_see(warning, story.seasons[1200].speech, :plain)
+    is_unchanged = arrived.map(word => word.text).join(" ") == warning.first_text()
+    retold = story.with_warning(warning)
+    expect (retold is none) == is_unchanged
+    if retold is some(other) {
+      expect other.warning == warning and other.seed == seed and other.seasons == story.seasons
+    }
+  }
+}
+
+test "seed 4 would hand down BAIT THE LINE unchanged, and no other warning" {
+  story = History.invent(4)
+  unchanged = archive.all.filter(warning => story.with_warning(warning) is none)
+  expect unchanged.map(warning => warning.first_text()) == ["BAIT THE LINE"]
+}

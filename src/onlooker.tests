@@ -2,11 +2,18 @@
 // out here from where the vowels are, and not by the code that draws it.
 import colors { ColorSupport }
 import extra/tui
+import ./archive
 import ./history { History }
 import ./palette
 import ./speech { Speech }
 import ./vowels { Point, Vowel }
 import ./warnings { Warning, Word }
+
+// Returns the seed's history with each warning that can be sent through it, its own among them.
+pub fn tellings(seed: u64) -> List<History> {
+  story = History.invent(seed)
+  archive.all.filter_map(warning => story.with_warning(warning))
+}
 
 pub data Cell { glyph: Char, style: tui.Style }
 

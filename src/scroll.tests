@@ -34,7 +34,7 @@ test "beside each line of news, and under each picture, is the warning as it is 
 }
 
 test "the mouth is drawn at the start, at the end, and when a word's vowel crowds another" {
-  story = History.invent(u64(each(0..8)))
+  story = each(onlooker.tellings(u64(each(0..8))))
   sheet = Sheet { columns: 40, rows: 24, support: :plain }
   for at, moment in story.seasons {
     voices = [story.warning.verb, story.warning.noun].map(word => moment.speech.voice(word.vowel))

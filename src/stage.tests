@@ -182,6 +182,16 @@ test "on any screen of 30 by 24 or larger, no sentence is ever cut off" (
   }
 }
 
+test "under any other warning, the longest news is whole too" (seed: u64) {
+  columns = each(30, 38, 42, 80)  // Each is the narrowest that its layout is used for.
+  stage = Stage.new(Sheet { columns, rows: 24, support: :plain })
+  for story in onlooker.tellings(seed) {
+    entries = chronicle.entries(story)
+    news = Topic.all.flat_map(topic => longest_news(entries, topic))
+    expect_whole_text(stage, story, news, 30, :playing)
+  }
+}
+
 // The news about words has to start on one row, with only the news about vowels, if any, above it.
 fn expect_steady_news(story: History, sheet: Sheet) {
   (entries, stage) = (chronicle.entries(story), Stage.new(sheet))
