@@ -7,6 +7,11 @@ pub const all: List<Warning> = [boat, pool, flaw, line, tall, mule, coal, law]
 // Seeds take the warnings in turn, so two seeds in a row never have the same one.
 pub fn for_seed(seed: u64) -> read Warning { all[Int(seed % u64(all.size))] }
 
+// The name may be in any case.
+pub fn named(name: Str) -> read Warning? {
+  all.first_where(warning => warning.name().equals_no_case_ascii(name))
+}
+
 fn verb(spelling: Str, deed: Str) -> Reading { Reading { spelling, sense: deed } }
 
 fn noun(spelling: Str, thing: Str, sequel: Str) -> Reading {

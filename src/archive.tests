@@ -21,6 +21,12 @@ test "each warning starts as it was meant" {
   ]
 }
 
+test "each warning is named for its noun, in any case" {
+  names = ["boat", "POOL", "Flaw", "linE", "tall", "mule", "coal", "law"]
+  for at, name in names { expect named(name)?.danger == all[at].danger }
+  expect named(each("", "goat", "boot", "boa", "boats", " boat", "mind")) is none
+}
+
 test "BOAT becomes BOOT at the border, and later BEAT, in its own vowel's color" {
   var speech = Speech.first()
   speech.move(:oh, Point { x: 434, y: 152 })

@@ -24,7 +24,7 @@ const usual_rows = 24
 const colors_off = "\u{1b}[0m"
 
 // What the viewer wants instead of this history, or after it.
-type Choice = history(seed: u64) | quit
+type Choice = history(History) | quit
 
 // What a telling does next.
 type Step =
@@ -49,13 +49,13 @@ type Telling {
   is_hurried: Bool,
 }
 
-pub fn run(first_seed: u64, must_scroll: Bool) {
+pub fn run(first: History, must_scroll: Bool) {
   is_plain = terminal.palette(:output) == :plain
   var show = Show { viewer: Viewer.new(), is_film: not must_scroll and not is_plain }
-  if is_plain { return show.tell_from(first_seed) }
+  if is_plain { return show.tell_from(first) }
 
   (_, received) = sockets.until_signal([:int, :quit, :term], time_to_tidy_up, () => {
-    show.tell_from(first_seed) catch io.Error { reason: :canceled, .. } {}
+    show.tell_from(first) catch io.Error { reason: :canceled, .. } {}
     if tasks.is_canceled() { show.tidy_up() }
   })
 
@@ -68,9 +68,9 @@ fn Show.tidy_up(self) {
   as_cleanup(() => io.write_stdout("{colors_off}{cursor}"))
 }
 
-fn Show.tell_from(edit self, first_seed: u64) {
-  var choice = Choice.history(first_seed)
-  while choice is :history(seed) { choice = @tell(History.invent(seed)) }
+fn Show.tell_from(edit self, first: History) {
+  var choice = Choice.history(first)
+  while choice is :history(story) { choice = @tell(story) }
 }
 
 // This asks every time, so that a film follows the window's size.
@@ -121,8 +121,8 @@ fn Telling.obey(edit self, command: Command, season: Size, onward: Step) -> Step
   match command {
     :enter | :skip | :unknown => onward
     :move(move) => :visit(travel.destination(move, season, @entries))
-    :again => :leave(:history(@story.seed))
-    :seed(seed) => :leave(:history(seed))
+    :again => :leave(:history(@story))
+    :seed(seed) => :leave(:history(History.invent(seed)))
     :quit => :leave(:quit)
   }
 }
@@ -185,7 +185,10 @@ fn Show.ask_what_next(edit self, edit telling: Telling) -> Step {
   // With the output in a file or a pager, nobody at the keyboard would see the question.
   if @viewer.is_at_terminal and is_unwatched() { return :leave(:quit) }
   command = @put_question(edit telling) else return :leave(:quit)
-  if command == :enter { return :leave(:history(telling.story.seed +% 1)) }
+  if command == :enter {
+    return :leave(:history(History.invent(telling.story.seed +% 1)))
+  }
+
   telling.obey(command, history.last_season, :ask)
 }
 

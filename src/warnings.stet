@@ -36,6 +36,9 @@ pub proof fn word_changes_exactly_at_a_crossing(word: Word, before: Speech, afte
     == (before.home(word.vowel) != after.home(word.vowel))
 }
 
+// A warning is named for its noun.
+pub fn Warning.name(self) -> Text { @noun.first_spelling().lower_ascii() }
+
 pub fn Warning.first_text(self) -> Text { "{@verb.first_spelling()} THE {@noun.first_spelling()}" }
 
 pub fn Warning.text(self, speech: Speech) -> Text {
