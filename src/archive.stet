@@ -12,6 +12,12 @@ pub fn named(name: Str) -> read Warning? {
   all.first_where(warning => warning.name().equals_no_case_ascii(name))
 }
 
+// Returns the other warnings, starting with the next one. After the last comes the first.
+pub fn others_after(warning: Warning) -> List<Warning> {
+  at = all.find(warning) else panic("every warning is in the archive")
+  all[at + 1..] + all[..at]
+}
+
 fn verb(spelling: Str, deed: Str) -> Reading { Reading { spelling, sense: deed } }
 
 fn noun(spelling: Str, thing: Str, sequel: Str) -> Reading {

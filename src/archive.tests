@@ -27,6 +27,10 @@ test "each warning is named for its noun, in any case" {
   expect named(each("", "goat", "boot", "boa", "boats", " boat", "mind")) is none
 }
 
+test "after law comes boat" {
+  expect others_after(coal) == [law, boat, pool, flaw, line, tall, mule]
+}
+
 test "BOAT becomes BOOT at the border, and later BEAT, in its own vowel's color" {
   var speech = Speech.first()
   speech.move(:oh, Point { x: 434, y: 152 })

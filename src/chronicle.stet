@@ -15,7 +15,7 @@ pub data Entry { season: Size, topic: Topic, line: Line }
 pub const title = "THE THREE HUNDRED YEAR WARNING"
 
 pub const question =
-  "Enter for another history; any seed, again, back, next, year 78, or q to quit."
+  "Enter for another; any seed, warning, again, back, next, year 78 or q to quit."
 
 // A word wavers if it changes, changes back and changes forward again, all within this time.
 const wavering_seasons = 4 * history.seasons_per_year

@@ -66,6 +66,16 @@ pub fn History.with_warning(self, warning: Warning) -> History? {
   History { ..self, warning }
 }
 
+// Returns this history with the next warning that it changes. If there is no other, that is the
+// present one.
+pub fn History.with_next_warning(self) -> History {
+  for warning in archive.others_after(@warning) {
+    if @with_warning(warning) is some(retold) { return retold }
+  }
+
+  self
+}
+
 pub fn History.last_speech(self) -> Speech { @seasons[last_season].speech }
 
 fn draft(warning: Warning, take rng: Rng) -> List<Season> {

@@ -138,3 +138,18 @@ test "seed 4 would hand down BAIT THE LINE unchanged, and no other warning" {
   unchanged = archive.all.filter(warning => story.with_warning(warning) is none)
   expect unchanged.map(warning => warning.first_text()) == ["BAIT THE LINE"]
 }
+
+test "the next warning goes round all that arrive changed, in their order" (seed: u64) {
+  tellings = onlooker.tellings(seed)
+  for at, story in tellings {
+    expect story.with_next_warning() == tellings[(at + 1) % tellings.size]
+  }
+}
+
+// No seed below 10,000 comes to this, so the last season is made up.
+test "if every other warning would arrive unchanged, the next one is the present one" {
+  var arrival = Speech.first(), story = History.invent(3)
+  arrival.swallow(:ee, :ay)  // Only BAIT has this vowel.
+  story.seasons[last_season].speech = arrival
+  expect story.with_next_warning() == story
+}

@@ -14,6 +14,7 @@ import ./onlooker
 import ./palette
 import ./scroll { Sheet }
 import ./stage { Hint, Stage }
+import ./vowels { Vowel }
 
 fn with_tool(scene: fn()) { scenarios.run(main, autostart: false, scene) }
 
@@ -68,7 +69,7 @@ test "in seed 2, a word that changes for a year is news both ways" with scenario
   ]
 
   with_tool(() => {
-    expect_story(2, lines, "6423fae57af2fbdf17254f0caddd757810ff46f8ac0c5e67a661942322c747e9")
+    expect_story(2, lines, "d9437e441e2e025c8843d650e62932814f96541e8a8f552b35cee20db0eaad5a")
   })
 }
 
@@ -83,7 +84,7 @@ test "in seed 7, both words change at once, and the verb's news comes first" wit
   ]
 
   with_tool(() => {
-    expect_story(7, lines, "4b8f6dbebaa0e4de83c04c7c93da6059eed470cfa62441bdfff469c30185b375")
+    expect_story(7, lines, "255cb03b036e69ba0938bb7e49d569e91892899d8c7244b0f08546042fb74e38")
   })
 }
 
@@ -101,7 +102,7 @@ test "in a pipe, the trails come just before the closing line" with scenarios {
 test "in seed 0, BOAT wavers into BOOT, back and forward again, and is news once" with scenarios {
   lines = [Text("Year   6  MIND THE BOOT      BOAT wavers into BOOT.")] + trails_of_seed_0
   with_tool(() => {
-    expect_story(0, lines, "ef2353c9b1aba39da02db4d4a47b4999cc59490772925d481c6422d2129c890a")
+    expect_story(0, lines, "c600e338c3f647024303a96359d02a87429abcd64e5e37d0423971548873d1c0")
   })
 }
 
@@ -783,9 +784,9 @@ test "with --scroll, the hint breaks no word on a narrow screen" with scenarios 
   })
 }
 
-const question = "Enter for another history; any seed, again, back, next, year 78, or q to quit."
+const question = "Enter for another; any seed, warning, again, back, next, year 78 or q to quit."
 
-test "the last question names the moves, and breaks no word on a narrow screen" with scenarios {
+test "the last question names the commands, and breaks no word on a narrow screen" with scenarios {
   option = each("", "--scroll")
   with_tool(() => {
     process = start_command("0 {option}", has_terminal: true)
@@ -969,5 +970,119 @@ test "a keeps the warning, and a seed or Enter starts a history with its own" wi
   with_tool(() => {
     expect run_command("0 --warning coal", input: "{line}\n").stdout
       == run_command("0 --warning coal").stdout + run_command(arguments).stdout
+  })
+}
+
+fn frame_of(process: HostProcess) -> tui.Frame {
+  onlooker.terminal_after(process.terminal_output(), 80, 24)
+}
+
+// Returns a warning whose vowels have merged, so that both words wear this one's color.
+fn merged_warning(verb: Str, noun: Str, wears: Vowel) -> List<onlooker.Seen> {
+  color = palette.color_of(wears, :ansi16)
+  [
+    onlooker.Seen { text: verb, color },
+    onlooker.Seen { text: "THE", color: :usual },
+    onlooker.Seen { text: noun, color },
+  ]
+}
+
+test "w tells the same history again, with the next warning" with scenarios {
+  with_tool(() => {
+    process = start_command("0", has_terminal: true)
+    expect_stop(process, "y 30", 30)
+    mouth = copy frame_of(process).runs()[..17]
+    expect_stop(process, "y 100", 100)
+
+    type_line(process, "w")
+    expect onlooker.read_warning(frame_of(process), 1).map(word => word.text)
+      == ["FLEE", "THE", "POOL"]
+    for text in [
+      "seed 0",
+      "Year   0",
+      Hint.playing.full,
+      "Something lies under the village pool.",
+    ] {
+      expect screen(process).contains(text)
+    }
+
+    watch_for(6200ms)
+    expect screen(process).contains("Year   1")
+    expect_stop(process, "y 30", 30)
+    expect frame_of(process).runs()[..17] == mouth
+    expect onlooker.read_warning(frame_of(process), 1) == merged_warning("FLEE", "PEEL", :oo)
+
+    type_line(process, "s")
+    expect warning_after("Words:", frame_of(process)) == merged_warning("FLAY", "PAIL", :aw)
+    expect screen(process).contains("Tamsin") and screen(process).contains("the pool hatches.")
+    process.signal(:kill)
+  })
+}
+
+test "at the last question, WARNING goes from law to boat" with scenarios {
+  with_tool(() => {
+    process = start_command("7", has_terminal: true)
+    type_line(process, "s")
+    expect screen(process).contains(question) and question.contains(" warning,")
+    type_line(process, "WARNING")
+    expect screen(process).contains("handed down: MIND THE BOAT.")
+    type_line(process, "s")
+    expect screen(process).contains("Keeper of the Words: MEANED THE BAIT.")
+    expect screen(process)
+      .contains("BOAT became BOOT in 24, BEAT in 134, BITE in 187, BAIT in 257.")
+    process.signal(:kill)
+  })
+}
+
+test "w works while it plays, in a pause, in the ending and at the last question" with scenarios {
+  (keys, option) = (each("boat", "", "y 300\r", "s"), each("", "--scroll"))
+  with_tool(() => {
+    process = start_command("0 {option}", has_terminal: true)
+    watch_for(7s)
+    type_line(process, keys)
+    before = process.terminal_output().size
+    type_line(process, "w")
+    expect process.terminal_output()[before..].contains("Something lies under the village pool.")
+    watch_for(7s)
+    after = process.terminal_output()[before..]
+    expect after.contains("Year   1") and not after.contains("Solemnly")
+    process.signal(:kill)
+  })
+}
+
+test "n and b stop at the news of the warning that is being told" with scenarios {
+  with_tool(() => {
+    process = start_command("0 --warning law", has_terminal: true)
+    expect_stop(process, "n", 6, ["NEW THE LAW", "KNOW wavers into NEW."])
+    expect_stop(process, "n", 59, ["LAW wavers into LOW."])  // MIND would have changed in 52.
+    expect_stop(process, "b", 6)
+    process.signal(:kill)
+  })
+}
+
+fn warnings_received(output: Str) -> List<Text> {
+  output.lines().filter_map(line => Text((try line.cut_text("of the Words: ").1).trim_suffix(".")))
+}
+
+test "piped lines go from warning to warning, and back to a seed's own" with scenarios {
+  with_tool(() => {
+    told = run_command("0", input: "w\nw\na\n\n0\n")
+    expect seeds_told(told.stdout) == ["0", "0", "0", "0", "1", "0"]
+    expect warnings_received(told.stdout) == [
+      "MOANED THE BOUGHT",
+      "FLAY THE PAIL",
+      "SAY THE FLAY",
+      "SAY THE FLAY",
+      "FLOW THE POOL",
+      "MOANED THE BOUGHT",
+    ]
+  })
+}
+
+test "w passes over a warning that would arrive unchanged" with scenarios {
+  (first, next) = each(("4 --warning flaw", "4"), ("23", "23 --warning pool"))
+  with_tool(() => {
+    expect run_command(first, input: "w\n").stdout
+      == run_command(first).stdout + run_command(next).stdout
   })
 }

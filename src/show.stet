@@ -122,6 +122,7 @@ fn Telling.obey(edit self, command: Command, season: Size, onward: Step) -> Step
     :enter | :skip | :unknown => onward
     :move(move) => :visit(travel.destination(move, season, @entries))
     :again => :leave(:history(@story))
+    :next_warning => :leave(:history(@story.with_next_warning()))
     :seed(seed) => :leave(:history(History.invent(seed)))
     :quit => :leave(:quit)
   }

@@ -8,6 +8,7 @@ pub type Command =
   | skip
   | move(Move)
   | again
+  | next_warning
   | seed(u64)
   | quit
   | unknown
@@ -21,6 +22,7 @@ fn parse(line: [u8]) -> Command {
     ["b" | "back"] => :move(:back)
     ["y" | "year", number] if parse_year(number) is some(year) => :move(:to_year(year))
     ["a" | "again"] => :again
+    ["w" | "warning"] => :next_warning
     ["q" | "quit"] => :quit
     [number] if number.to_u64() is some(seed) => :seed(seed)
     else => :unknown
@@ -79,6 +81,8 @@ test "a command is one word or a seed, in any case" {
   expect ["", "  ", " Q ", "quit", "s", "SKIP", "a", "again", "42"].map(line => parse(line))
     == [:enter, :enter, :quit, :quit, :skip, :skip, :again, :again, :seed(42)]
   expect ["boat", "-1", "4 2", "18446744073709551616"].all(line => parse(line) == :unknown)
+  expect parse(each("w", " W ", "warning", "WARNING")) == :next_warning
+  expect parse("w coal") == :unknown
   expect parse([0xff]) == :unknown
 }
 

@@ -16,3 +16,8 @@ done
 # Each empty line asks for the next seed's history.
 yes '' | head -n 999 | "$PROGRAM" 0 > many
 test "$(grep -c '^Solemnly, she ' many)" = 1000
+
+# Each w asks for the next warning, and seed 4 would leave BAIT THE LINE unchanged.
+yes w | head -n 699 | "$PROGRAM" 4 --warning BOAT > many
+test "$(grep -c 'had said MIND THE BOAT' many)" = 100
+test "$(grep -c 'BAIT THE LINE' many)" = 0
