@@ -42,12 +42,17 @@ spec fn never_part(seasons: [Season]) -> Bool {
   }
 }
 
+// The seasons hold all that the vowels do, and the seed gives the label and the people's names.
+spec fn has_same_vowels(one: History, other: History) -> Bool {
+  one.seasons == other.seasons and one.seed == other.seed
+}
+
 pub fn year_of(season: Size) -> Int { season / seasons_per_year }
 
 // Drafts histories until one garbles the warning and is worth watching. That takes a few tries.
 // It uses no clock and no outside randomness, so a seed always tells the same one.
 pub fn History.invent(seed: u64) -> History uses nothing {
-  claim result.seed == seed
+  claim result.seed == seed and result.warning == archive.for_seed(seed)
 
   warning = archive.for_seed(seed)
   var rng = random.new(seed)
@@ -62,6 +67,10 @@ pub fn History.invent(seed: u64) -> History uses nothing {
 // Returns this history with another warning handed down in it, or none if that one would arrive
 // unchanged. It can't be drafted again to suit the warning, since the vowels have to do the same.
 pub fn History.with_warning(self, warning: Warning) -> History? {
+  claim (result is not none) == warning.is_garbled(@seasons[last_season].speech)
+  claim if result is some(retold) { retold.warning == warning and has_same_vowels(retold, self) }
+  claim if warning == @warning { result == self }
+
   if not warning.is_garbled(@last_speech()) { return none }
   History { ..self, warning }
 }
@@ -69,6 +78,10 @@ pub fn History.with_warning(self, warning: Warning) -> History? {
 // Returns this history with the next warning that it changes. If there is no other, that is the
 // present one.
 pub fn History.with_next_warning(self) -> History {
+  spec others = archive.others_after(@warning)
+  spec next = others.first_where(other => other.is_garbled(@seasons[last_season].speech))
+  claim result.warning == (next else @warning) and has_same_vowels(result, self)
+
   for warning in archive.others_after(@warning) {
     if @with_warning(warning) is some(retold) { return retold }
   }

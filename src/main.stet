@@ -28,6 +28,11 @@ fn main() -> u8 {
 }
 
 fn first_history(options: Options) -> History {
+  // Whatever warning is named, the vowels do what they do in that seed with none.
+  claim if succeeds { result.seasons == History.invent(result.seed).seasons }
+  claim if succeeds and options.seed is some(seed) { result.seed == seed }
+  claim if succeeds and options.warning is some(name) { result.warning == archive.named(name) }
+
   name = options.warning else return History.invent(options.seed else random_seed())
   warning = archive.named(name) else fail cli.invalid("warning", "--warning has an unknown name")
   seed = options.seed else return random_history_for(warning)
