@@ -3,9 +3,9 @@
 ## Open questions about the spec
 - Should a warning that would arrive unchanged be told? In some histories both of its vowels end in
   their own old homes, as those of BAIT THE LINE do in seed 4. The ticket for `--warning` and `w`
-  doesn't mention this, and rules 5 and 13 leave no way to tell it. So `4 --warning line` is refused,
-  and `w` passes over that warning. To tell it, rule 5 would have to go, and the ending would need
-  words for a Keeper who gets it right.
+  doesn't mention this, and rules 5 and 13 leave no way to tell it. So `4 --warning line` is
+  refused, and `w` passes over that warning. To tell it, rule 5 would have to go, and the ending
+  would need words for a Keeper who gets it right.
 
 ## Rules that must always hold
 1. A word changes exactly when its vowel crosses from one old home into another, and it is spelled
@@ -58,9 +58,9 @@
   hint has a row of its own, under the years, and below 45 it only gives their letters. The mouth
   gives up the rows that the text needs, and keeps one size and place for as long as the window does.
 - If the screen is too narrow for the label with its seed, the heading only says "invented".
-- Every history has at least four flights and one or two mergers. Each word of the seed's own warning
-  goes through at least three spellings, though one of them may end as it began. One word of another
-  warning may never change at all.
+- Every history has at least four flights and one or two mergers. Each word of the seed's own
+  warning goes through at least three spellings, though one of them may end as it began. One word of
+  another warning may never change at all.
 - Year 0 stays up for six seconds, so that the opening can be read.
 - If something else moves the screen, as Ctrl-Z and `fg` do, the picture is whole again within two
   of its years. That waits while time stands still, in year 0 or a pause.
