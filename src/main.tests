@@ -434,6 +434,58 @@ test "the picture comes back whole after Ctrl-Z and fg" with scenarios {
   })
 }
 
+// Stops the program while a shell prints this, and returns the screen a second after its `fg`.
+fn frame_after_fg(process: HostProcess, shell: Str, away: Duration) -> tui.Frame {
+  process.signal(:stop)
+  watch_for(away)
+  before = process.terminal_output()
+  process.signal(:cont)
+  watch_for(1s)
+  onlooker.terminal_after(before + shell + process.terminal_output()[before.size..], 80, 24)
+}
+
+const clear_and_fg = "^Z\n[1]+  Stopped\n$ clear\n\u{1b}[H\u{1b}[2J$ fg\nout/main 0\n"
+const ls_and_fg = "^Z\n[1]+  Stopped\n$ ls\nREADME.md  out  src\n$ fg\nout/main 0\n"
+
+test "after Ctrl-Z, clear and fg, a pause is back, and goes on in the same year" with scenarios {
+  with_tool(() => {
+    process = start_command("0", has_terminal: true)
+    expect_stop(process, "y 20", 20, ["OO leans on EE, and will not stop.", Hint.paused.full])
+    paused = frame_of(process)
+    expect frame_after_fg(process, clear_and_fg, away: 5s).runs() == paused.runs()
+    expect_silence(process, 3s)
+
+    type_line(process, "")
+    expect screen(process).contains("Year  20") and not screen(process).contains("Paused.")
+    watch_for(600ms)
+    expect screen(process).contains("Year  21")
+    process.signal(:kill)
+  })
+}
+
+test "after Ctrl-Z, ls and fg, the ending is back, and the question still waits" with scenarios {
+  with_tool(() => {
+    process = start_command("0", has_terminal: true)
+    type_line(process, "s")
+    expect ending_shown(process) == ending_of_seed_0
+    asking = frame_of(process)
+    expect frame_after_fg(process, ls_and_fg, away: 5s).runs() == asking.runs()
+    expect_stop(process, "b", 281)
+    process.signal(:kill)
+  })
+}
+
+test "after Ctrl-Z and fg early in year 0, the opening is back" with scenarios {
+  with_tool(() => {
+    process = start_command("0", has_terminal: true)
+    watch_for(1s)
+    opening = frame_of(process)
+    expect opening.text().contains("Old Maud leaves three words")
+    expect frame_after_fg(process, clear_and_fg, away: 500ms).runs() == opening.runs()
+    process.signal(:kill)
+  })
+}
+
 test "with --scroll, or on a dumb terminal, the cursor is never moved" with scenarios {
   arguments = each("0 --scroll", "TERM=dumb 0")
   with_tool(() => {
