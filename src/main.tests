@@ -10,7 +10,7 @@ import ./chronicle
 import ./finale
 import ./history { History }
 import ./mosaic { Mosaic }
-import ./onlooker
+import ./onlooker { Upset }
 import ./palette
 import ./scroll { Sheet }
 import ./stage { Hint, Stage }
@@ -482,6 +482,59 @@ test "after Ctrl-Z and fg early in year 0, the opening is back" with scenarios {
     opening = frame_of(process)
     expect opening.text().contains("Old Maud leaves three words")
     expect frame_after_fg(process, clear_and_fg, away: 500ms).runs() == opening.runs()
+    process.signal(:kill)
+  })
+}
+
+// Each place that a telling can be in.
+type Place = opening | playing(year: u16) | paused(year: u16) | ending(lines: u8) | question
+
+fn go_to(place: Place, process: HostProcess) {
+  type_line(process, match place {
+    :opening => "a"
+    :playing(year) => "y {year % 300}\r"
+    :paused(year) => "y {year % 301}"
+    :ending(lines) => "y 300\r" + "\r".repeat(lines % 7)
+    :question => "s"
+  })
+}
+
+// The viewer goes to this place and stops the program for a time, while the shell has the screen.
+data Absence { place: Place, milliseconds: u16, upsets: List<Upset> }
+type Absences = List<Absence> where 1 <= it.size <= 3
+
+test "wherever the telling is, a second after fg the screen is as if no shell had touched it" (
+  absences: Absences,
+) with scenarios {
+  with_tool(() => {
+    process = start_command("0", has_terminal: true)
+    for Absence { place, milliseconds, upsets } in absences {
+      go_to(place, process)
+      before = frame_of(process)
+      shell = upsets.map(upset => upset.printed()).join("")
+      shown = frame_after_fg(process, shell, away: Duration.from_ms(milliseconds))
+      expect shown.runs() == frame_of(process).runs() and shown.cursor == frame_of(process).cursor
+
+      if place is :paused(_) | :question {
+        expect shown.runs() == before.runs()
+        expect_silence(process, 3s)
+      }
+    }
+
+    process.signal(:kill)
+  })
+}
+
+test "with --scroll, or on a dumb terminal, fg prints nothing" with scenarios {
+  (arguments, place) =
+    (each("0 --scroll", "TERM=dumb 0"), each(Place.opening, :paused(20), :question))
+  with_tool(() => {
+    process = start_command(arguments, has_terminal: true)
+    go_to(place, process)
+    watch_for(1s)
+    process.signal(:stop)
+    process.signal(:cont)
+    expect_silence(process, 3s)
     process.signal(:kill)
   })
 }

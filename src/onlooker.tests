@@ -167,5 +167,17 @@ pub fn terminal_after(printed: Str, columns: tui.Dimension, rows: tui.Dimension)
   pane.frame(0)
 }
 
+// What a shell, another program or the echo of typing can do to the screen, unknown to this one.
+pub type Upset = line_break | typing(letters: u8) | clear | cursor_to(column: u8, row: u8)
+
+pub fn Upset.printed(self) -> Text {
+  match self {
+    :line_break => "\n"
+    :typing(letters) => "x".repeat(letters)
+    :clear => "\u{1b}[H\u{1b}[2J"
+    :cursor_to(column, row) => "\u{1b}[{row % 24 + 1};{column % 80 + 1}H"
+  }
+}
+
 // Returns the words with one space between each, so a sentence is only found if none is broken.
 pub fn prose(text: Str) -> Text { text.replace("\u{a0}", " ").words().list().join(" ") }

@@ -1,16 +1,4 @@
-import ./onlooker
-
-// What a shell, another program or the echo of typing can do to the screen, unknown to this one.
-type Upset = line_break | typing(letters: u8) | clear | cursor_to(column: u8, row: u8)
-
-fn Upset.printed(self) -> Text {
-  match self {
-    :line_break => "\n"
-    :typing(letters) => "x".repeat(letters)
-    :clear => "\u{1b}[H\u{1b}[2J"
-    :cursor_to(column, row) => "\u{1b}[{row % 24 + 1};{column % 80 + 1}H"
-  }
-}
+import ./onlooker { Upset }
 
 const sheet = Sheet { columns: 80, rows: 24, support: :ansi16 }
 
