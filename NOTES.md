@@ -6,6 +6,9 @@
   doesn't mention this, and rules 5 and 13 leave no way to tell it. So `4 --warning line` is
   refused, and `w` passes over that warning. To tell it, rule 5 would have to go, and the ending
   would need words for a Keeper who gets it right.
+- Does rule 15 cover Ctrl-Z, `bg` and then `fg`? A shell may send no signal when it brings back a
+  job that is running, and asking who has the terminal would need new access. So the screen is
+  redrawn at `bg`, and a pause may stay blank after that `fg`. Ctrl-Z and `fg` bring it back.
 
 ## Rules that must always hold
 1. A word changes exactly when its vowel crosses from one old home into another, and it is spelled
@@ -26,6 +29,8 @@
     is in the news of that year.
 13. The choice of warning never changes what the vowels do.
 14. Naming a seed's own warning is the same as naming none.
+15. After `fg`, the viewer sees where they are without typing anything, wherever the screen is
+    redrawn.
 
 ## Other rules that a user would notice
 - On a terminal it prints whole lines over the last ones, and a command is a line. With `--scroll`
@@ -62,11 +67,15 @@
   warning goes through at least three spellings, though one of them may end as it began. One word of
   another warning may never change at all.
 - Year 0 stays up for six seconds, so that the opening can be read.
-- If something else moves the screen, as Ctrl-Z and `fg` do, the picture is whole again within two
-  of its years. That waits while time stands still, in year 0 or a pause.
+- Within a second of `fg`, a screen that is redrawn is whole again, with none of the shell's text.
+  A pause goes on at the same season, and the last question still waits. Anything that is up for a
+  set time, as year 0 is, counts the time for which the program was stopped. `--scroll` prints
+  nothing for `fg`.
+- If anything else moves the screen, the picture is whole again within two of its years. That waits
+  while time stands still, in year 0 or a pause.
 - In a pause or in year 0, a resized window is drawn again within a second, showing the same season.
   The pause goes on, and year 0 gets no longer. A half-typed command still works, though it is no
-  longer shown. While the size doesn't change, a paused screen prints nothing.
+  longer shown. Except for a new size or `fg`, a paused screen prints nothing.
 - A line that isn't a command is ignored, and doesn't end a pause. `y`, `y 301` and `y -1` aren't
   commands. While the ending is being told, Enter brings its next line.
 - A move works at any time, and the ending and the last question count as year 300. It leaves the

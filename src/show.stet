@@ -6,6 +6,7 @@ import terminal
 import ./chronicle { Entry, Line }
 import ./finale
 import ./history { History }
+import ./job { Job }
 import ./pace
 import ./projector { Projector, Slide }
 import ./scroll { Sheet }
@@ -17,7 +18,7 @@ import ./viewer { Command, Viewer }
 const time_to_read_opening = 6s
 const time_to_read_line = 2500ms
 const time_to_tidy_up = 2s
-const time_between_size_checks = 250ms
+const time_between_screen_checks = 250ms
 const usual_columns = 80
 const usual_rows = 24
 
@@ -38,7 +39,7 @@ type Step =
 // A film redraws the screen, and a scroll only adds lines.
 type Medium = film(Projector) | scroll
 
-type Show { viewer: Viewer, is_film: Bool }
+type Show { viewer: Viewer, job: Job, is_film: Bool }
 
 // One telling of a history. Once it is hurried, it doesn't wait again until the viewer moves.
 type Telling {
@@ -51,7 +52,13 @@ type Telling {
 
 pub fn run(first: History, must_scroll: Bool) {
   is_plain = terminal.palette(:output) == :plain
-  var show = Show { viewer: Viewer.new(), is_film: not must_scroll and not is_plain }
+  is_film = not must_scroll and not is_plain
+  var show = Show {
+    viewer: Viewer.new(),
+    job: if is_film { Job.watched() } else { Job.unwatched() },
+    is_film,
+  }
+
   if is_plain { return show.tell_from(first) }
 
   (_, received) = sockets.until_signal([:int, :quit, :term], time_to_tidy_up, () => {
@@ -217,8 +224,8 @@ fn Show.hold(edit self, edit telling: Telling, slide: Slide, deadline: Monotonic
   }
 }
 
-// Keeps a slide at the window's size, until a line is typed or the deadline comes. With no
-// deadline, it takes a line from a pipe too, and gives up when the input ends.
+// Keeps a slide whole and at the window's size, until a line is typed or the deadline comes. With
+// no deadline, it takes a line from a pipe too, and gives up when the input ends.
 fn Show.wait_for_line(
   edit self,
   edit telling: Telling,
@@ -226,7 +233,8 @@ fn Show.wait_for_line(
   deadline: MonotonicTime?,
 ) -> Command? {
   loop {
-    next_check = Clock.monotonic() + time_between_size_checks
+    @restore(edit telling, slide)
+    next_check = Clock.monotonic() + time_between_screen_checks
     if deadline is some(end) and end <= next_check { return @viewer.listen_until(end) }
     command = if deadline is none {
       @viewer.ask_until(next_check)
@@ -236,7 +244,14 @@ fn Show.wait_for_line(
 
     if command is not none { return command }
     if tasks.is_canceled() or (deadline is none and @viewer.has_left) { return none }
-    if telling.medium is :film(film) and not film.fits(@sheet()) { @project(edit telling, slide) }
+  }
+}
+
+// Draws the slide again if the window has changed, or a shell has had the screen since Ctrl-Z.
+fn Show.restore(self, edit telling: Telling, slide: Slide) {
+  if edit telling.medium is :film(film) {
+    if @job.was_continued() { film.forget_screen() } else if film.fits(@sheet()) { return }
+    @project(edit telling, slide)
   }
 }
 

@@ -34,6 +34,11 @@ def read_the_rest(terminal):
     return rest
 
 
+def stop(pid):
+    os.kill(pid, signal.SIGSTOP)  # With no shell to go back to, Ctrl-Z wouldn't stop it.
+    os.waitpid(pid, os.WUNTRACED)
+
+
 def exit_code(pid, terminal):
     read_the_rest(terminal)
     return os.waitstatus_to_exitcode(os.waitpid(pid, 0)[1])
@@ -54,6 +59,9 @@ resize(terminal, 400, 120)
 read_until(terminal, "or q to quit.")
 os.write(terminal, b"b\n")
 read_until(terminal, "Year 281")
+stop(pid)
+os.kill(pid, signal.SIGCONT)
+read_until(terminal, "Year 281")
 os.write(terminal, b"y 300\n\n")
 read_until(terminal, "Solemnly, she ")
 os.write(terminal, b"q\n")
@@ -63,6 +71,17 @@ pid, terminal = start("1")
 read_until(terminal, "leaves three words")
 os.write(terminal, b"\x03")
 assert exit_code(pid, terminal) == -signal.SIGINT
+
+# A shell kills a stopped job with these two signals, and the screen is still the shell's.
+pid, terminal = start("1")
+os.write(terminal, b"\n")
+read_until(terminal, "Paused.")
+stop(pid)
+time.sleep(0.5)
+os.kill(pid, signal.SIGTERM)
+os.kill(pid, signal.SIGCONT)
+assert b"invented" not in read_the_rest(terminal), "it drew over the shell"
+assert exit_code(pid, terminal) == -signal.SIGTERM
 
 # The first picture is far more than a terminal holds unread, so this Ctrl-C comes partway through.
 pid, terminal = start("1")

@@ -1,0 +1,23 @@
+// This program as a shell's job, which Ctrl-Z stops and `fg` continues.
+import tasks
+
+// Killing a stopped job continues it too. This is time for that signal to cancel the show.
+const time_to_be_killed = 50ms
+
+// `level` is where the signals arrive, or none if they aren't being caught.
+pub type Job { level: Int? }
+
+pub fn Job.unwatched() -> Job { Job { level: none } }
+
+// Watches until the program ends. `sockets.receive_signals` would do this too, but it can catch any
+// signal, so the program would need more access.
+pub fn Job.watched() -> Job {
+  :held(level, _) = Signals.catch([:cont], false, 0) else return Job.unwatched()
+  Job { level }
+}
+
+// Returns whether the program has been continued since this was last asked, and is to go on.
+pub fn Job.was_continued(self) -> Bool {
+  level = @level else return false
+  Signals.received(level, 0) is :ok(_) and tasks.sleep(time_to_be_killed) is :woke
+}
