@@ -889,6 +889,53 @@ test "with --scroll, the hint breaks no word on a narrow screen" with scenarios 
   })
 }
 
+// Returns the clusters' names that this leaves on a screen of 30 by 24, in alphabetical order.
+fn names_in(printed: Str) -> List<Text> {
+  runs = onlooker.terminal_after(printed, 30, 24).runs().join([])
+  names =
+    runs.filter(run => run.style.reverse or (run.style.bold and run.style.background != :usual))
+  names.map(run => run.text).sorted()
+}
+
+test "at 30 by 24, all four clusters of seed 40 are named in year 95" with scenarios {
+  setting = each("COLORTERM=truecolor", "NO_COLOR=1")
+  with_tool(() => {
+    process = start_command("{setting} 40", has_terminal: true)
+    process.resize(30, 24)
+    type_line(process, "y 95")
+    expect names_in(process.terminal_output()) == ["AW", "EE", "EYE+AY", "OH+OO"]
+    process.signal(:kill)
+  })
+}
+
+test "at 30 by 24, years 94 and 96 of seed 40 look as they always have" with scenarios {
+  (year, digest) = each(
+    (94, "58d53c8ba1676ba56fd799b5a3d45bb35f708b9b3ba7a95c3b37a3cd73d4f954"),
+    (96, "250164931ac4f1e9e1de97907805d1ab0b38c88aaa810342776770dce646288a"),
+  )
+
+  with_tool(() => {
+    process = start_command("40", has_terminal: true)
+    process.resize(30, 24)
+    type_line(process, "y {year}")
+    expect codec.hex(sha256.sha256(screen(process, 30))) == digest
+    process.signal(:kill)
+  })
+}
+
+test "at 30 by 24 with --scroll, a crowded mouth has all its names" with scenarios {
+  (seed, year, names) = each((25, 81, "AW AY EE+EYE OH OO"), (95, 214, "AW AY OH OO+EE+EYE"))
+  with_tool(() => {
+    process = start_command("{seed} --scroll", has_terminal: true)
+    watch_for(100ms)
+    process.resize(30, 24)
+    before = process.terminal_output().size
+    type_line(process, "y {year}")
+    expect names_in(process.terminal_output()[before..]).join(" ") == names
+    process.signal(:kill)
+  })
+}
+
 const question = "Enter for another; any seed, warning, again, back, next, year 78 or q to quit."
 
 test "the last question names the commands, and breaks no word on a narrow screen" with scenarios {
