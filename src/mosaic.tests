@@ -193,15 +193,21 @@ fn faceless(columns: Size, rows: Size) -> Mosaic {
   mosaic
 }
 
-// Every name has to be whole. Unless the picture is tiny, each cluster has its own, within a row.
+// Every name has to be whole. From 30 by 7 up each cluster has its own, and in a roomy picture that
+// is within a row of it.
 fn expect_names(mosaic: Mosaic, story: History, season: Size) {
   (now, seen) = (story.seasons[season].speech, names_in(mosaic.draw(story, season)))
   names = now.survivors().map(vowel => names_of(vowel, now).join("+"))
   homes = Vowel.all.map(home => home.label.lower_ascii())
   for (name, _) in seen { expect names.has(name) or homes.has(name) }
 
-  is_tiny = (mosaic.columns < 40 or mosaic.rows < 10) and (mosaic.columns < 30 or mosaic.rows < 13)
-  if is_tiny { return }
+  if mosaic.columns >= 30 and mosaic.rows >= 7 {
+    for name in names { expect seen.any(((text, _)) => text == name) }
+  }
+
+  is_cramped =
+    (mosaic.columns < 40 or mosaic.rows < 10) and (mosaic.columns < 30 or mosaic.rows < 13)
+  if is_cramped { return }
   for at, vowel in now.survivors() {
     own_row = now.place(vowel).y * mosaic.rows / 400
     expect seen.any(((name, row)) => name == names[at] and (row - own_row).abs() <= 1)
@@ -209,7 +215,8 @@ fn expect_names(mosaic: Mosaic, story: History, season: Size) {
 }
 
 test "no name is garbled or lost in any near collision" {
-  (story, (columns, rows)) = (History.invent(u64(each(0..8))), each((80, 16), (40, 10), (30, 13)))
+  (story, (columns, rows)) =
+    (History.invent(u64(each(0..8))), each((80, 16), (40, 10), (30, 13), (30, 7)))
   mosaic = faceless(columns, rows)
   for season, moment in story.seasons {
     if onlooker.is_tense(moment.speech) { expect_names(mosaic, story, season) }
@@ -219,6 +226,76 @@ test "no name is garbled or lost in any near collision" {
 test "no name is garbled at any size" (seed: u64, columns: u8, rows: u8, first: u8) {
   (story, mosaic) = (History.invent(seed), faceless(columns % 100, rows % 20))
   for season in Int(first)..=history.last_season by 100 { expect_names(mosaic, story, season) }
+}
+
+// Vowels that are all near one place, which may be anywhere. Few histories crowd them as badly.
+data Crowd { corner: Point, offsets: [(u8, u8); 6], mergers: Mergers }
+type Mergers = List<(Vowel, Vowel)> where it.size <= 3
+
+fn Crowd.speech(self) -> Speech {
+  var now = Speech.first()
+  for at, vowel in Vowel.all {
+    (across, down) = @offsets[at]
+    now.move(vowel, Point { x: min(@corner.x + across, 640), y: min(@corner.y + down, 399) })
+  }
+
+  for (eater, prey) in @mergers { now.swallow(eater, prey) }
+  now
+}
+
+// Returns a picture with nothing in it but the names.
+fn names_alone(mosaic: Mosaic, now: Speech) -> tui.Frame {
+  clusters = now.survivors().map(vowel => cluster_of(vowel, now))
+  var frame = tui.Frame.new((mosaic.columns, mosaic.rows))
+  mosaic.add_labels(edit frame, Scene { season: 0, clusters, quarrels: [], footprints: [] })
+  frame
+}
+
+// Returns whether a name would be in the picture here, with a gap between it and any other.
+fn is_free(line: [Cell], start: Int, size: Int, own_columns: [Int]) -> Bool {
+  start + size <= line.size and List.filled_by(size + 2, at => start - 1 + at).all(column => {
+    own_columns.has(column) or (line.get(column)?.glyph else ' ') == ' '
+  })
+}
+
+// Returns the square of the distance from a place to the middle of a name that starts in this cell.
+fn gap_from(place: Point, start: Int, row: Int, name: Str, frame: tui.Frame) -> Int {
+  x = (2 * start + name.size) * 320 / frame.columns
+  onlooker.squared_gap(place, Point { x, y: (400 * row + 200) / frame.rows })
+}
+
+// The smallest mouth on a screen of 30 by 24 is the one that --scroll prints, which is 30 by 7.
+test "however the vowels crowd, each has its whole name in its color, as near as there is room" (
+  crowd: Crowd,
+  more_columns: u8,
+  more_rows: u8,
+) {
+  now = crowd.speech()
+  for (columns, rows) in [(30, 7), (30, 13), (30 + Int(more_columns), 7 + Int(more_rows) % 40)] {
+    frame = names_alone(Mosaic { columns, rows, support: :ansi16, spots: [] }, now)
+    lines = onlooker.cells(frame)
+    for vowel in now.survivors() {
+      (name, place) = (names_of(vowel, now).join("+"), now.place(vowel))
+      [(_, row)] = names_in(frame).filter(((text, _)) => text == name) else panic("{name} is lost")
+      own = name_columns(lines[row], vowel, :ansi16)
+      expect own.size == name.size
+
+      // It is in its cluster's column and within a row of it, or else nowhere free is nearer.
+      middle = (2 * own[0] + name.size) * 320 / columns
+      if (middle - place.x).abs() <= 640 / columns and (row - place.y * rows / 400).abs() <= 1 {
+        continue
+      }
+
+      gap = gap_from(place, own[0], row, name, frame)
+      for other_row, line in lines {
+        for start in 0..columns {
+          if is_free(line, start, name.size, if other_row == row { own } else { [] }) {
+            expect gap_from(place, start, other_row, name, frame) >= gap
+          }
+        }
+      }
+    }
+  }
 }
 
 test "in year 13 of seed 2, EYE and AW are side by side, and both names can be read" {
