@@ -31,6 +31,7 @@
 14. Naming a seed's own warning is the same as naming none.
 15. After `fg`, the viewer sees where they are without typing anything, wherever the screen is
     redrawn.
+16. On a screen of 30 by 24 or larger, every cluster is named, with or without `--scroll`.
 
 ## Other rules that a user would notice
 - On a terminal it prints whole lines over the last ones, and a command is a line. With `--scroll`
@@ -40,7 +41,9 @@
 - A vowel that comes back to its own old home gets its word's first spelling back.
 - A vowel that only passes through a home changes its word for as long as it is there.
 - With 256 colors, the ground of every home is gray, since there are no tints that dark.
-- A name that would touch another steps a row up or down. In a tiny picture it may be left out.
+- A name that would touch another in its row steps a row up or down. A cluster's name that still has
+  no room takes the nearest place in the mouth, in any direction, that the other clusters' names
+  leave free. Below 30 by 24 there may be none. The old homes' names give way, and may be left out.
 - Every change of a word's spelling is news in its season, except in a waver: when the word's next
   two changes take it back and then forward again, both within four years of the first, only the
   first is news. The large warning shows them all.

@@ -15,7 +15,7 @@ pub const question_line = 7
 // One is to type on, and the other is for Enter to move to, so that it doesn't scroll the screen.
 const free_rows = 2
 
-const least_mouth_rows = 13  // With fewer, a cluster could lose its name.
+const least_mouth_rows = 13  // With fewer, the names crowd each other off their clusters.
 const plaque_margin = 2
 
 // Ordinary spaces are dropped from the end of a row, even if they are gold.

@@ -247,18 +247,7 @@ pub fn Mosaic.draw(self, story: History, season: Size) -> tui.Frame {
 // Names each cluster, and then each old home whose hearth isn't hidden by one.
 fn Mosaic.add_labels(self, edit frame: tui.Frame, scene: Scene) {
   (dark, is_rich) = (material(:hollow).0, palette.has_rich_color(@support))
-  var labels = List<Label>()
-  for cluster in scene.clusters {
-    color = palette.color_of(cluster.vowel, @support)
-    style = if is_rich {
-      tui.Style { color: dark.color(), background: color, bold: true }
-    } else {
-      tui.Style { color, reverse: true, bold: true }
-    }
-
-    @place_label(edit labels, cluster.place, cluster.label, style)
-  }
-
+  var labels = @cluster_labels(scene.clusters)
   for home in Vowel.all {
     if scene.clusters.any(
       cluster => vowels.distance(cluster.place, home.hearth) < cluster.radius + 16
@@ -271,17 +260,20 @@ fn Mosaic.add_labels(self, edit frame: tui.Frame, scene: Scene) {
       background: dark.mix(palette.of(home), 12).color(),
     }
 
-    @place_label(
-      edit labels,
-      home.hearth,
-      home.label.lower_ascii(),
-      if is_rich { style } else { tui.Style { dim: true } },
-    )
+    name = Name {
+      text: home.label.lower_ascii(),
+      at: home.hearth,
+      style: if is_rich { style } else { tui.Style { dim: true } },
+    }
+
+    if @usual_label(name, labels) is some(label) { labels.push(label) }
   }
 
   for label in labels { frame.put(label.column, label.row, label.text, label.style) }
 }
 
+// A name belongs at a place in the mouth, and a label is where it is written in the picture.
+data Name { text: Text, at: Point, style: tui.Style }
 data Label { column: Int, row: Int, text: Text, style: tui.Style }
 
 // Two labels with no gap between them would be read as one.
@@ -291,19 +283,74 @@ fn Label.touches(self, other: Label) -> Bool {
     and other.column <= @column + @text.size
 }
 
-// A label that would touch an earlier one steps a row up or down, whichever is nearer. In a picture
-// too small for that, it is left out, since part of a name could be taken for another.
-fn Mosaic.place_label(self, edit labels: List<Label>, at: Point, text: Str, style: tui.Style) {
-  column = (2 * at.x * @columns / vowels.width - text.size + 1) / 2
-  if column < 0 or column + text.size > @columns { return }
+// Names that are crowded out are placed last, so that they don't crowd out any others.
+fn Mosaic.cluster_labels(self, clusters: [Cluster]) -> List<Label> {
+  var labels = List<Label>(), crowded_out = List<Name>()
+  for cluster in clusters {
+    name = @name_of(cluster)
+    if @usual_label(name, labels) is some(label) {
+      labels.push(label)
+    } else {
+      crowded_out.push(name)
+    }
+  }
 
+  for name in crowded_out {
+    if @nearest_label(name, labels) is some(label) { labels.push(label) }
+  }
+
+  labels
+}
+
+fn Mosaic.name_of(self, cluster: Cluster) -> Name {
+  color = palette.color_of(cluster.vowel, @support)
+  style = if palette.has_rich_color(@support) {
+    tui.Style { color: material(:hollow).0.color(), background: color, bold: true }
+  } else {
+    tui.Style { color, reverse: true, bold: true }
+  }
+
+  Name { text: cluster.label, at: cluster.place, style }
+}
+
+// All of a label has to be in the picture, since part of a name could be taken for another.
+fn Mosaic.has_room_for(self, label: Label, others: [Label]) -> Bool {
+  0 <= label.column <= @columns - label.text.size
+    and 0 <= label.row < @rows
+    and not others.any(other => label.touches(other))
+}
+
+// A label that would touch another steps a row up or down, whichever is nearer.
+fn Mosaic.usual_label(self, name: Name, others: [Label]) -> Label? {
+  Name { text, at, style } = name
+  column = (2 * at.x * @columns / vowels.width - text.size + 1) / 2
   own_row = at.y * @rows / vowels.height
   nearer = if at.y * @rows % vowels.height < vowels.height / 2 { -1 } else { 1 }
   for row in [own_row, own_row + nearer, own_row - nearer] {
     label = Label { column, row, text, style }
-    if 0 <= row < @rows and not labels.any(other => label.touches(other)) {
-      return labels.push(label)
+    if @has_room_for(label, others) { return label }
+  }
+
+  none
+}
+
+// Returns none if there is no room anywhere in the picture.
+fn Mosaic.nearest_label(self, name: Name, others: [Label]) -> Label? {
+  var free = List<Label>()
+  for row in 0..@rows {
+    for column in 0..@columns {
+      label = Label { column, row, text: name.text, style: name.style }
+      if @has_room_for(label, others) { free.push(label) }
     }
+  }
+
+  free.min_by(label => vowels.squared_distance(name.at, @middle_of_label(label)))
+}
+
+fn Mosaic.middle_of_label(self, label: Label) -> Point {
+  Point {
+    x: (2 * label.column + label.text.size) * vowels.width / (2 * @columns),
+    y: (2 * label.row + 1) * vowels.height / (2 * @rows),
   }
 }
 
