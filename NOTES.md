@@ -1,11 +1,6 @@
 # Notes
 
 ## Open questions about the spec
-- Should a warning that would arrive unchanged be told? In some histories both of its vowels end in
-  their own old homes, as those of BAIT THE LINE do in seed 4. The ticket for `--warning` and `w`
-  doesn't mention this, and rules 5 and 13 leave no way to tell it. So `4 --warning line` is
-  refused, and `w` passes over that warning. To tell it, rule 5 would have to go, and the ending
-  would need words for a Keeper who gets it right.
 - Does rule 15 cover Ctrl-Z, `bg` and then `fg`? A shell may send no signal when it brings back a
   job that is running, and asking who has the terminal would need new access. So the screen is
   redrawn at `bg`, and a pause may stay blank after that `fg`. Ctrl-Z and `fg` bring it back.
@@ -32,6 +27,7 @@
 15. After `fg`, the viewer sees where they are without typing anything, wherever the screen is
     redrawn.
 16. On a screen of 30 by 24 or larger, every cluster is named, with or without `--scroll`.
+17. `w` never leaves out a warning without naming it.
 
 ## Other rules that a user would notice
 - On a terminal it prints whole lines over the last ones, and a command is a line. With `--scroll`
@@ -59,9 +55,15 @@
   present one, or Enter at the last question, starts a seed with its own.
 - A `--warning` that is unknown, or that would arrive unchanged in the given seed, is refused with
   one line on standard error and status 2. With no seed, the random one is a seed that changes it.
-- `w` works wherever `a` does. It silently passes over any warning that would arrive unchanged, and
-  if all the others would, it tells the present one again. The last question names it, and the
-  hints don't.
+- `w` works wherever `a` does. It passes over any warning that would arrive unchanged, and if all
+  the others would, it tells the present one again. The last question names it, and the hints don't.
+- When `w` passes over any, it first names them in the order in which it passed them, in the colors
+  in which they are first spoken: "Passed over for arriving unchanged: FLEE THE POOL, SEE THE FLAW."
+  Where lines are only added, that comes just before the next heading, with no wait. No later `a` or
+  move shows it again.
+- Where the screen is redrawn, the heading and that sentence are up by themselves for two and a half
+  seconds, and then year 0 has its six. Meanwhile Enter brings year 0 at once, playing, and any other
+  command works as it would in that year 0. A resized window is drawn again within a second.
 - Both hints and the last question name the commands that move through time. Below 66 columns the
   hint has a row of its own, under the years, and below 45 it only gives their letters. The mouth
   gives up the rows that the text needs, and keeps one size and place for as long as the window does.
