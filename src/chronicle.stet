@@ -62,6 +62,11 @@ pub fn label(story: History) -> Text { "an invented history, seed {story.seed}" 
 
 fn name_from(names: [Text], story: History) -> Str { names[Int(story.seed % u64(names.size))] }
 
+pub fn passing_over(unchanged: [Warning]) -> Line {
+  lines = unchanged.map(warning => warning_line(warning, Speech.first()))
+  [plain("Passed over for arriving unchanged: ")] + lines.join([plain(", ")]) + [plain(".")]
+}
+
 pub fn opening(story: History) -> List<Line> {
   [
     [plain(story.warning.danger)],

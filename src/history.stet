@@ -75,18 +75,20 @@ pub fn History.with_warning(self, warning: Warning) -> History? {
   History { ..self, warning }
 }
 
-// Returns this history with the next warning that it changes. If there is no other, that is the
-// present one.
-pub fn History.with_next_warning(self) -> History {
+// Returns this history with the next warning that it changes, and the warnings that were passed
+// over on the way. If it changes no other, the next is the present one.
+pub fn History.with_next_warning(self) -> (History, List<Warning>) {
   spec others = archive.others_after(@warning)
   spec next = others.first_where(other => other.is_garbled(@seasons[last_season].speech))
-  claim result.warning == (next else @warning) and has_same_vowels(result, self)
+  claim result.0.warning == (next else @warning) and has_same_vowels(result.0, self)
 
+  var passed_over = List<Warning>()
   for warning in archive.others_after(@warning) {
-    if @with_warning(warning) is some(retold) { return retold }
+    if @with_warning(warning) is some(retold) { return (retold, passed_over) }
+    passed_over.push(warning)
   }
 
-  self
+  (self, passed_over)
 }
 
 pub fn History.last_speech(self) -> Speech { @seasons[last_season].speech }

@@ -142,8 +142,20 @@ test "seed 4 would hand down BAIT THE LINE unchanged, and no other warning" {
 test "the next warning goes round all that arrive changed, in their order" (seed: u64) {
   tellings = onlooker.tellings(seed)
   for at, story in tellings {
-    expect story.with_next_warning() == tellings[(at + 1) % tellings.size]
+    expect story.with_next_warning().0 == tellings[(at + 1) % tellings.size]
   }
+}
+
+test "going once round, every warning is either told or passed over, in its turn" (seed: u64) {
+  first = History.invent(each(seed, 27, 496))
+  var story = copy first, met = List<Warning>()
+  for _ in onlooker.tellings(first.seed) {
+    (next, passed_over) = story.with_next_warning()
+    met += passed_over + [next.warning]
+    story = next
+  }
+
+  expect met == List.filled_by(8, turn => archive.all[(Int(first.seed % 8) + 1 + turn) % 8])
 }
 
 // No seed below 10,000 comes to this, so the last season is made up.
@@ -151,5 +163,5 @@ test "if every other warning would arrive unchanged, the next one is the present
   var arrival = Speech.first(), story = History.invent(3)
   arrival.swallow(:ee, :ay)  // Only BAIT has this vowel.
   story.seasons[last_season].speech = arrival
-  expect story.with_next_warning() == story
+  expect story.with_next_warning() == (story, archive.all[4..] + archive.all[..3])
 }

@@ -1231,10 +1231,42 @@ test "piped lines go from warning to warning, and back to a seed's own" with sce
   })
 }
 
-test "w passes over a warning that would arrive unchanged" with scenarios {
-  (first, next) = each(("4 --warning flaw", "4"), ("23", "23 --warning pool"))
+fn notice(warnings: Str) -> Text { "Passed over for arriving unchanged: {warnings}." }
+
+test "w names a warning that would arrive unchanged and passes over it, and a doesn't name it again"
+    with scenarios {
+  (first, passed_over, next) =
+    each(("4 --warning flaw", "BAIT THE LINE", "4"), ("23", "MIND THE BOAT", "23 --warning pool"))
   with_tool(() => {
-    expect run_command(first, input: "w\n").stdout
-      == run_command(first).stdout + run_command(next).stdout
+    expect run_command(first, input: "w\na\n").stdout
+      == run_command(first).stdout + "{notice(passed_over)}\n" + run_command(next).stdout.repeat(2)
+  })
+}
+
+test "piped, seed 496 gains a line before its second heading and before its third" with scenarios {
+  with_tool(() => {
+    expect run_command("496", input: "w\nw\n").stdout
+      == [
+        run_command("496 --warning boat").stdout,
+        "Passed over for arriving unchanged: FLEE THE POOL, SEE THE FLAW.\n",
+        run_command("496 --warning line").stdout,
+        "Passed over for arriving unchanged: FOOL THE TALL, STALL THE MULE.\n",
+        run_command("496 --warning coal").stdout,
+      ].join("")
+  })
+}
+
+test "with --scroll, the opening follows what was passed over at once" with scenarios {
+  with_tool(() => {
+    process = start_command("27 --warning mule --scroll", has_terminal: true)
+    watch_for(100ms)
+    process.resize(30, 24)
+    before = process.terminal_output().size
+    type_line(process, "w")
+    shown =
+      onlooker.prose(onlooker.terminal_after(process.terminal_output()[before..], 30, 40).text())
+    expect shown.starts_with("{notice("PILE THE COAL, KNOW THE LAW, MIND THE BOAT")} THE THREE")
+    expect shown.contains("handed down: FLEE THE POOL.")
+    process.signal(:kill)
   })
 }

@@ -6,6 +6,7 @@ import ./history { History, Season }
 import ./mosaic { Mosaic }
 import ./palette
 import ./speech { Speech }
+import ./warnings { Warning }
 
 // What the output is printed on.
 pub data Sheet { columns: Size, rows: Size, support: ColorSupport }
@@ -42,10 +43,16 @@ fn deserves_plate(story: History, at: Size) -> Bool {
     or now.are_merged(intruder, story.warning.noun.vowel)
 }
 
-pub fn opening(story: History, sheet: Sheet) -> Text {
+pub fn opening(story: History, passed_over: [Warning], sheet: Sheet) -> Text {
+  notice = if passed_over.is_empty() {
+    ""
+  } else {
+    sheet.print(chronicle.passing_over(passed_over), Speech.first())
+  }
+
   heading: Line = [gold(chronicle.title), faint("  {chronicle.label(story)}")]
   lines = chronicle.opening(story).map(line => sheet.print(line, Speech.first()))
-  "{sheet.print(heading, Speech.first())}\n{lines.join("")}"
+  "{notice}{sheet.print(heading, Speech.first())}\n{lines.join("")}"
 }
 
 // Returns what is printed as a season goes by, which is usually nothing.

@@ -51,8 +51,15 @@ test "the mouth is drawn at the start, at the end, and when a word's vowel crowd
 
 test "the opening has the warning as it was first spoken" {
   story = History.invent(u64(each(0..8)))
-  words = words_of(opening(story, wide).lines()[3].replace(".", ""))
+  words = words_of(opening(story, [], wide).lines()[3].replace(".", ""))
   expect words.last_items(3) == onlooker.warning_to_see(story.warning, Speech.first(), :ansi16)
+}
+
+test "a warning that was passed over is named before the heading, as it was first spoken" {
+  warning = each(archive.all)
+  lines = opening(History.invent(0), [warning], wide).lines().map(line => Text(line))
+  expect words_of(lines[0])[5..8] == onlooker.warning_to_see(warning, Speech.first(), :ansi16)
+  expect lines[1..] == opening(History.invent(0), [], wide).lines().map(line => Text(line))
 }
 
 test "there is a gap between the news and the longest warning" {

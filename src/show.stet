@@ -14,6 +14,7 @@ import ./speech { Speech }
 import ./stage { Hint }
 import ./travel
 import ./viewer { Command, Viewer }
+import ./warnings { Warning }
 
 const time_to_read_opening = 6s
 const time_to_read_line = 2500ms
@@ -25,7 +26,7 @@ const usual_rows = 24
 const colors_off = "\u{1b}[0m"
 
 // What the viewer wants instead of this history, or after it.
-type Choice = history(History) | quit
+type Choice = history(story: History, passed_over: List<Warning>) | quit
 
 // What a telling does next.
 type Step =
@@ -76,8 +77,8 @@ fn Show.tidy_up(self) {
 }
 
 fn Show.tell_from(edit self, first: History) {
-  var choice = Choice.history(first)
-  while choice is :history(story) { choice = @tell(story) }
+  var choice = Choice.history(first, [])
+  while choice is :history(story, passed_over) { choice = @tell(story, passed_over) }
 }
 
 // This asks every time, so that a film follows the window's size.
@@ -90,7 +91,7 @@ fn Show.sheet(self) -> Sheet {
 
 fn Show.wrapped(self, text: Str) -> Text { @sheet().print([chronicle.plain(text)], Speech.first()) }
 
-fn Show.tell(edit self, story: History) -> Choice {
+fn Show.tell(edit self, story: History, passed_over: [Warning]) -> Choice {
   var telling = Telling {
     story,
     entries: chronicle.entries(story),
@@ -100,7 +101,11 @@ fn Show.tell(edit self, story: History) -> Choice {
   }
 
   io.write_stdout(
-    if @is_film { projector.make_room(@sheet()) } else { scroll.opening(story, @sheet()) }
+    if @is_film {
+      projector.make_room(@sheet())
+    } else {
+      scroll.opening(story, passed_over, @sheet())
+    }
   )
   var step = Step.play(0)
   loop {
@@ -128,9 +133,12 @@ fn Telling.obey(edit self, command: Command, season: Size, onward: Step) -> Step
   match command {
     :enter | :skip | :unknown => onward
     :move(move) => :visit(travel.destination(move, season, @entries))
-    :again => :leave(:history(@story))
-    :next_warning => :leave(:history(@story.with_next_warning()))
-    :seed(seed) => :leave(:history(History.invent(seed)))
+    :again => :leave(:history(@story, []))
+    :next_warning => {
+      (retold, passed_over) = @story.with_next_warning()
+      :leave(:history(retold, passed_over))
+    }
+    :seed(seed) => :leave(:history(History.invent(seed), []))
     :quit => :leave(:quit)
   }
 }
@@ -194,7 +202,7 @@ fn Show.ask_what_next(edit self, edit telling: Telling) -> Step {
   if @viewer.is_at_terminal and is_unwatched() { return :leave(:quit) }
   command = @put_question(edit telling) else return :leave(:quit)
   if command == :enter {
-    return :leave(:history(History.invent(telling.story.seed +% 1)))
+    return :leave(:history(History.invent(telling.story.seed +% 1), []))
   }
 
   telling.obey(command, history.last_season, :ask)

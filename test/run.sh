@@ -20,4 +20,5 @@ test "$(grep -c '^Solemnly, she ' many)" = 1000
 # Each w asks for the next warning, and seed 4 would leave BAIT THE LINE unchanged.
 yes w | head -n 699 | "$PROGRAM" 4 --warning BOAT > many
 test "$(grep -c 'had said MIND THE BOAT' many)" = 100
-test "$(grep -c 'BAIT THE LINE' many)" = 0
+test "$(grep -c 'BAIT THE LINE' many)" = 100
+test "$(grep -c '^Passed over for arriving unchanged: BAIT THE LINE\.$' many)" = 100
