@@ -487,11 +487,18 @@ test "after Ctrl-Z and fg early in year 0, the opening is back" with scenarios {
 }
 
 // Each place that a telling can be in.
-type Place = opening | playing(year: u16) | paused(year: u16) | ending(lines: u8) | question
+type Place =
+  | notice
+  | opening
+  | playing(year: u16)
+  | paused(year: u16)
+  | ending(lines: u8)
+  | question
 
 fn go_to(place: Place, process: HostProcess) {
   type_line(process, match place {
-    :opening => "a"
+    :notice => "23\rw"
+    :opening => "0"
     :playing(year) => "y {year % 300}\r"
     :paused(year) => "y {year % 301}"
     :ending(lines) => "y 300\r" + "\r".repeat(lines % 7)
@@ -1267,6 +1274,93 @@ test "with --scroll, the opening follows what was passed over at once" with scen
       onlooker.prose(onlooker.terminal_after(process.terminal_output()[before..], 30, 40).text())
     expect shown.starts_with("{notice("PILE THE COAL, KNOW THE LAW, MIND THE BOAT")} THE THREE")
     expect shown.contains("handed down: FLEE THE POOL.")
+    process.signal(:kill)
+  })
+}
+
+const notice_of_seed_4 =
+  "THE THREE HUNDRED YEAR WARNING an invented history, seed 4 " + notice("BAIT THE LINE")
+
+fn expect_opening(process: HostProcess, warning: Str, columns: tui.Dimension = 80) {
+  shown = onlooker.prose(screen(process, columns))
+  expect shown.contains("Year 0 ") and shown.ends_with("handed down: {warning}.")
+  expect shown.contains("Enter pauses") and not shown.contains("Passed over")
+}
+
+test "what w passed over is up for two and a half seconds, and then year 0 for six, just once"
+    with scenarios {
+  with_tool(() => {
+    process = start_command("4 --warning flaw", has_terminal: true)
+    type_line(process, "w")
+    expect onlooker.prose(screen(process)) == notice_of_seed_4
+    expect_silence(process, 2350ms)
+    watch_for(100ms)
+    expect_opening(process, "FOOL THE TALL")
+    expect_silence(process, 5900ms)
+    watch_for(400ms)
+    expect screen(process).contains("Year   1")
+
+    before = process.terminal_output().size
+    expect_stop(process, "b", 0)
+    type_line(process, "a")
+    expect_opening(process, "FOOL THE TALL")
+    type_line(process, "w")
+    expect_opening(process, "STALL THE MULE")
+    expect not process.terminal_output()[before..].contains("Passed over")
+    process.signal(:kill)
+  })
+}
+
+test "at 30 by 24 three warnings are named whole, and Enter brings a year 0 that plays"
+    with scenarios {
+  with_tool(() => {
+    process = start_command("27 --warning mule", has_terminal: true)
+    process.resize(30, 24)
+    type_line(process, "w")
+    expect onlooker.prose(screen(process, 30))
+      == "an invented history, seed 27 {notice("PILE THE COAL, KNOW THE LAW, MIND THE BOAT")}"
+
+    type_line(process, "")
+    expect_opening(process, "FLEE THE POOL", 30)
+    expect_silence(process, 5850ms)
+    watch_for(400ms)
+    expect screen(process, 30).contains("Year   1")
+    process.signal(:kill)
+  })
+}
+
+test "while what w passed over is up, every other command works as it would in year 0"
+    with scenarios {
+  line = each("b", "n", "y 78", "s", "a", "w", "12", "q")
+  with_tool(() => {
+    passing = start_command("4 --warning flaw", has_terminal: true)
+    type_line(passing, "w")
+    type_line(passing, line)
+    direct = start_command("4", has_terminal: true)
+    type_line(direct, line)
+    expect passing.exit_code() == direct.exit_code()
+    if line == "q" { return }
+
+    watch_for(3s)
+    expect frame_of(passing).runs() == frame_of(direct).runs()
+    for process in [passing, direct] { process.signal(:kill) }
+  })
+}
+
+test "what w passed over outlasts a stray line, a new size and fg, and is up no longer for them"
+    with scenarios {
+  with_tool(() => {
+    process = start_command("4 --warning flaw", has_terminal: true)
+    type_line(process, "w")
+    type_line(process, "boat")
+    shown = frame_after_fg(process, ls_and_fg, away: 100ms)
+    expect onlooker.prose(shown.text()) == notice_of_seed_4
+
+    process.resize(60, 24)
+    watch_for(1s)
+    expect onlooker.prose(screen(process, 60)) == notice_of_seed_4
+    watch_for(250ms)
+    expect_opening(process, "FOOL THE TALL", 60)
     process.signal(:kill)
   })
 }

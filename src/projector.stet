@@ -1,6 +1,6 @@
 // Animates a terminal by printing whole lines over the last ones.
 import extra/tui
-import ./chronicle { Entry }
+import ./chronicle { Entry, Line }
 import ./finale
 import ./history { History }
 import ./scroll { Sheet }
@@ -21,7 +21,7 @@ fn go_to_row(row: Size) -> Text { "\u{1b}[{row}d" }
 const seasons_to_mend = 8
 
 // All that a picture depends on, besides its history and its sheet.
-pub type Slide = season(Size, Hint) | ending(last_told: Size)
+pub type Slide = notice(Line) | season(Size, Hint) | ending(last_told: Size)
 
 // `shown` has the lines that were last put on the screen.
 pub type Projector { stage: Stage, shown: List<Text> = [] }
@@ -50,6 +50,7 @@ pub fn Projector.show(
 ) -> Text {
   if not @fits(sheet) { self = Projector.new(sheet) }
   frame = match slide {
+    :notice(sentence) => @stage.draw_notice(story, sentence)
     :season(season, hint) => @stage.draw(story, entries, season, hint)
     :ending(last_told) => finale.draw(story, last_told, sheet)
   }
@@ -74,10 +75,10 @@ pub fn Projector.show(
   "{hide_cursor}{before}{go_to_top}{printed}{after}{show_cursor}"
 }
 
-// The ending is drawn so seldom that its rows needn't take turns.
+// A notice and the ending are drawn so seldom that their rows needn't take turns.
 fn Slide.mends(self, row: Size) -> Bool {
   match self {
     :season(season, _) => row % seasons_to_mend == season % seasons_to_mend
-    :ending(_) => true
+    :notice(_) | :ending(_) => true
   }
 }

@@ -107,7 +107,7 @@ fn Show.tell(edit self, story: History, passed_over: [Warning]) -> Choice {
       scroll.opening(story, passed_over, @sheet())
     }
   )
-  var step = Step.play(0)
+  var step = @announce(edit telling, passed_over)
   loop {
     step = match step {
       :play(season) => @play(edit telling, season)
@@ -141,6 +141,19 @@ fn Telling.obey(edit self, command: Command, season: Size, onward: Step) -> Step
     :seed(seed) => :leave(:history(History.invent(seed), []))
     :quit => :leave(:quit)
   }
+}
+
+// A film names the warnings that were passed over on a screen of their own, before year 0. A scroll
+// has them in its opening.
+fn Show.announce(edit self, edit telling: Telling, passed_over: [Warning]) -> Step {
+  onward = Step.play(0)
+  if passed_over.is_empty() or telling.medium is :scroll { return onward }
+
+  deadline = Clock.monotonic() + time_to_read_line
+  slide = Slide.notice(chronicle.passing_over(passed_over))
+  @project(edit telling, slide)
+  command = @hold(edit telling, slide, deadline) else return onward
+  telling.obey(command, 0, onward)
 }
 
 fn Show.play(edit self, edit telling: Telling, season: Size) -> Step {

@@ -75,6 +75,21 @@ pub fn Stage.draw(self, story: History, entries: [Entry], season: Size, hint: Hi
   frame
 }
 
+// Returns the same rows with only the heading and one sentence, from before the history starts.
+pub fn Stage.draw_notice(self, story: History, sentence: [Span]) -> tui.Frame {
+  var frame = tui.Frame.new((@sheet.columns, max(@sheet.rows - 1, 0)))
+  put_centered(edit frame, 0, @runs(heading(story, @sheet), Speech.first()))
+
+  var rows = @wrap(sentence, Speech.first())
+  top = max((frame.rows - rows.size) / 2, 1)
+  for at, edit row in rows {
+    tui.trim_row_end(edit row)
+    put_centered(edit frame, top + at, row)
+  }
+
+  frame
+}
+
 fn Stage.runs(self, line: [Span], now: Speech) -> List<tui.Run> {
   palette.runs(line, now, @sheet.support)
 }

@@ -227,6 +227,24 @@ test "at any size of window, the news about words always starts on the same row"
   expect_steady_news(History.invent(seed), Sheet { columns, rows, support: :plain })
 }
 
+test "from 30 by 24 up, the warnings that were passed over are whole, in their first colors" {
+  (story, count) = (History.invent(0), each(1..=7))
+  passed_over = archive.others_after(each(archive.all))[..count]
+  spoken =
+    passed_over.flat_map(warning => onlooker.warning_to_see(warning, Speech.first(), :ansi16))
+  for columns in [30, 31, 47, 80, 160] {
+    stage = Stage.new(Sheet { columns, rows: 24, support: :ansi16 })
+    frame = stage.draw_notice(story, chronicle.passing_over(passed_over))
+    expect onlooker.prose(frame.text()).ends_with(
+      "an invented history, seed 0 Passed over for arriving unchanged: "
+        + "{passed_over.map(warning => warning.first_text()).join(", ")}."
+    )
+
+    words = onlooker.cells(frame)[1..].flat_map(row => onlooker.read_words(row))
+    expect words[5..].filter(word => word.text != "," and word.text != ".") == spoken
+  }
+}
+
 test "the history is labeled as invented at every width that has room for it" {
   for columns in 27..90 {
     expect screen(7, 600, Sheet { columns, rows: 10, support: :plain })
