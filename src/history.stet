@@ -82,6 +82,10 @@ pub fn History.with_next_warning(self) -> (History, List<Warning>) {
   spec next = others.first_where(other => other.is_garbled(@seasons[last_season].speech))
   claim result.0.warning == (next else @warning) and has_same_vowels(result.0, self)
 
+  // None is left out: those that were passed over are all that come before the one that is told.
+  claim result.1 == others[..others.find(result.0.warning) else others.size]
+  claim every warning in result.1 { not warning.is_garbled(@seasons[last_season].speech) }
+
   var passed_over = List<Warning>()
   for warning in archive.others_after(@warning) {
     if @with_warning(warning) is some(retold) { return (retold, passed_over) }

@@ -285,8 +285,25 @@ fn Label.touches(self, other: Label) -> Bool {
 
 // Names that are crowded out are placed last, so that they don't crowd out any others.
 fn Mosaic.cluster_labels(self, clusters: [Cluster]) -> List<Label> {
+  // With a row for each cluster, every name that isn't wider than the picture is written.
+  claim if clusters.size <= @rows {
+    every cluster in clusters {
+      if 0 < cluster.label.size <= @columns { result.any(label => label.text == cluster.label) }
+    }
+  }
+
+  // Each label is wholly in the picture, and touches no other.
+  claim every at, label in result { @has_room_for(label, result[..at]) }
+
   var labels = List<Label>(), crowded_out = List<Name>()
-  for cluster in clusters {
+  for done, cluster in clusters {
+    invariant labels.size + crowded_out.size == done
+    invariant every at, label in labels { @has_room_for(label, labels[..at]) }
+    invariant every past in clusters[..done] {
+      labels.any(label => label.text == past.label)
+        or crowded_out.any(name => name.text == past.label)
+    }
+
     name = @name_of(cluster)
     if @usual_label(name, labels) is some(label) {
       labels.push(label)
@@ -295,7 +312,16 @@ fn Mosaic.cluster_labels(self, clusters: [Cluster]) -> List<Label> {
     }
   }
 
-  for name in crowded_out {
+  for done, name in crowded_out {
+    invariant labels.size + crowded_out.size - done <= clusters.size
+    invariant every at, label in labels { @has_room_for(label, labels[..at]) }
+    invariant every cluster in clusters {
+      if clusters.size <= @rows and 0 < cluster.label.size <= @columns {
+        labels.any(label => label.text == cluster.label)
+          or crowded_out[done..].any(rest => rest.text == cluster.label)
+      }
+    }
+
     if @nearest_label(name, labels) is some(label) { labels.push(label) }
   }
 
@@ -322,6 +348,8 @@ fn Mosaic.has_room_for(self, label: Label, others: [Label]) -> Bool {
 
 // A label that would touch another steps a row up or down, whichever is nearer.
 fn Mosaic.usual_label(self, name: Name, others: [Label]) -> Label? {
+  claim if result is some(label) { label.text == name.text and @has_room_for(label, others) }
+
   Name { text, at, style } = name
   column = (2 * at.x * @columns / vowels.width - text.size + 1) / 2
   own_row = at.y * @rows / vowels.height
@@ -336,15 +364,42 @@ fn Mosaic.usual_label(self, name: Name, others: [Label]) -> Label? {
 
 // Returns none if there is no room anywhere in the picture.
 fn Mosaic.nearest_label(self, name: Name, others: [Label]) -> Label? {
+  claim if result is some(label) { label.text == name.text and @has_room_for(label, others) }
+  claim if others.size < @rows and 0 < name.text.size <= @columns { result is not none } by {
+    some_row_is_empty(others, @rows)
+  }
+
   var free = List<Label>()
   for row in 0..@rows {
+    invariant every label in free { label.text == name.text and @has_room_for(label, others) }
+    invariant if free.is_empty() and 0 < name.text.size <= @columns {
+      every above in 0..row { others.any(other => other.row == above) }
+    }
+
     for column in 0..@columns {
+      invariant every label in free { label.text == name.text and @has_room_for(label, others) }
+      invariant if free.is_empty() and 0 < name.text.size <= @columns {
+        every above in 0..row { others.any(other => other.row == above) }
+      }
+
+      invariant if free.is_empty() and name.text.size <= @columns and column > 0 {
+        others.any(other => other.row == row)
+      }
+
       label = Label { column, row, text: name.text, style: name.style }
       if @has_room_for(label, others) { free.push(label) }
     }
   }
 
   free.min_by(label => vowels.squared_distance(name.at, @middle_of_label(label)))
+}
+
+proof fn some_row_is_empty(labels: [Label], rows: Size) {
+  claim if every row in 0..rows { labels.any(label => label.row == row) } {
+    labels.size >= rows
+  } by {
+    pigeonhole(range_list(0, rows), row => row, labels.map(label => label.row))
+  }
 }
 
 fn Mosaic.middle_of_label(self, label: Label) -> Point {
