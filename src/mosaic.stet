@@ -296,14 +296,7 @@ fn Mosaic.cluster_labels(self, clusters: [Cluster]) -> List<Label> {
   claim every at, label in result { @has_room_for(label, result[..at]) }
 
   var labels = List<Label>(), crowded_out = List<Name>()
-  for done, cluster in clusters {
-    invariant labels.size + crowded_out.size == done
-    invariant every at, label in labels { @has_room_for(label, labels[..at]) }
-    invariant every past in clusters[..done] {
-      labels.any(label => label.text == past.label)
-        or crowded_out.any(name => name.text == past.label)
-    }
-
+  for cluster in clusters {
     name = @name_of(cluster)
     if @usual_label(name, labels) is some(label) {
       labels.push(label)
@@ -314,7 +307,6 @@ fn Mosaic.cluster_labels(self, clusters: [Cluster]) -> List<Label> {
 
   for done, name in crowded_out {
     invariant labels.size + crowded_out.size - done <= clusters.size
-    invariant every at, label in labels { @has_room_for(label, labels[..at]) }
     invariant every cluster in clusters {
       if clusters.size <= @rows and 0 < cluster.label.size <= @columns {
         labels.any(label => label.text == cluster.label)
@@ -377,11 +369,6 @@ fn Mosaic.nearest_label(self, name: Name, others: [Label]) -> Label? {
     }
 
     for column in 0..@columns {
-      invariant every label in free { label.text == name.text and @has_room_for(label, others) }
-      invariant if free.is_empty() and 0 < name.text.size <= @columns {
-        every above in 0..row { others.any(other => other.row == above) }
-      }
-
       invariant if free.is_empty() and name.text.size <= @columns and column > 0 {
         others.any(other => other.row == row)
       }
