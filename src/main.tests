@@ -997,6 +997,17 @@ test "after a skip the whole ending is on the screen, and it follows the window"
   })
 }
 
+test "with --scroll, the trails are shown even at 30 by 24" with scenarios {
+  with_tool(() => {
+    process = start_command("0 --scroll", has_terminal: true)
+    process.resize(30, 24)
+    type_line(process, "s")
+    watch_for(1s)
+    for trail in trails_of_seed_0 { expect onlooker.prose(screen(process, 30)).contains(trail) }
+    process.signal(:kill)
+  })
+}
+
 test "seed 2601, with its long trail, also fits in 80 by 24" with scenarios {
   with_tool(() => {
     process = start_command("2601", has_terminal: true)
