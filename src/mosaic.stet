@@ -293,7 +293,16 @@ fn Mosaic.cluster_labels(self, clusters: [Cluster]) -> List<Label> {
   }
 
   // Each label is wholly in the picture, and touches no other.
-  claim every at, label in result { @has_room_for(label, result[..at]) }
+  claim every at, label in result {
+    0 <= label.row < @rows
+      and 0 <= label.column
+      and label.column + label.text.size <= @columns
+      and every other in result[..at] {
+        other.row != label.row
+          or other.column + other.text.size < label.column
+          or label.column + label.text.size < other.column
+      }
+  }
 
   var labels = List<Label>(), crowded_out = List<Name>()
   for cluster in clusters {

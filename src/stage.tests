@@ -182,6 +182,32 @@ test "on any screen of 30 by 24 or larger, no sentence is ever cut off" (
   }
 }
 
+test "on any screen of 30 by 24 or larger, every cluster is named, with or without --scroll" (
+  seed: u64,
+  more_columns: u8,
+  more_rows: u8,
+) {
+  story = History.invent(seed)
+  entries = chronicle.entries(story)
+  for (columns, rows) in [(30, 24), (30 + Int(more_columns) % 150, 24 + Int(more_rows) % 30)] {
+    sheet = Sheet { columns, rows, support: :no_color }
+    stage = Stage.new(sheet)
+    for season, moment in story.seasons {
+      if moment.event is not some(:flees(_, _, _)) { continue }
+      plate = scroll.plate(story, season, Sheet { ..sheet, columns: min(columns, 80) })
+      for frame in [
+        stage.draw(story, entries, season, :blank),
+        onlooker.terminal_after(plate, 80, 24),
+      ] {
+        names = frame.runs().join([]).filter(run => run.style.reverse).map(run => run.text)
+        expect names.size == moment.speech.survivors().size
+        expect names.join("+").split('+').map(name => Text(name)).sorted()
+          == Vowel.all.map(vowel => Text(vowel.label)).sorted()
+      }
+    }
+  }
+}
+
 test "under any other warning, the longest news is whole too" (seed: u64) {
   columns = each(30, 38, 42, 80)  // Each is the narrowest that its layout is used for.
   stage = Stage.new(Sheet { columns, rows: 24, support: :plain })
