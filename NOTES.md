@@ -62,8 +62,8 @@
   Where lines are only added, that comes just before the next heading, with no wait. No later `a` or
   move shows it again.
 - Where the screen is redrawn, the heading and that sentence are up by themselves for two and a half
-  seconds, and then year 0 has its six. Meanwhile Enter brings year 0 at once, playing, and any other
-  command works as it would in that year 0. A resized window is drawn again within a second.
+  seconds, and then year 0 has its six. Meanwhile Enter brings year 0 at once, playing, and any
+  other command works as it would in that year 0. A resized window is drawn again within a second.
 - Both hints and the last question name the commands that move through time. Below 66 columns the
   hint has a row of its own, under the years, and below 45 it only gives their letters. The mouth
   gives up the rows that the text needs, and keeps one size and place for as long as the window does.
