@@ -2,7 +2,6 @@
 import codec
 import sha256
 import sim
-import tasks
 import unix { SignalKind }
 import extra/tui
 import server/scenarios { HostProcess, becomes_true, run_command, start_command }
@@ -12,6 +11,7 @@ import ./history { History }
 import ./mosaic { Mosaic }
 import ./onlooker { Upset }
 import ./palette
+import ./scenes/driver { expect_silence, expect_stop, frame_of, screen, type_line, watch_for }
 import ./scroll { Sheet }
 import ./stage { Hint, Stage }
 import ./vowels { Vowel }
@@ -134,12 +134,6 @@ test "a reader that goes away ends the program quietly" with scenarios {
   })
 }
 
-fn screen(process: HostProcess, columns: tui.Dimension = 80, rows: tui.Dimension = 24) -> Text {
-  onlooker.terminal_after(process.terminal_output(), columns, rows).text()
-}
-
-fn watch_for(time: Duration) { _ = tasks.sleep(time) }
-
 test "on a terminal the years tick in place, and slow down at a near collision" with scenarios {
   with_tool(() => {
     process = start_command("0", has_terminal: true)
@@ -193,23 +187,13 @@ test "in full color too, the large warning goes from BOAT to BOOT in OH's color"
     process = start_command("COLORTERM=truecolor 0", has_terminal: true)
     for (wait, noun) in [(1s, "BOAT"), (10s, "BOOT")] {
       watch_for(wait)
-      shown = onlooker.read_warning(onlooker.terminal_after(process.terminal_output(), 80, 24), 1)
+      shown = onlooker.read_warning(frame_of(process), 1)
       expect shown.map(word => word.text) == ["MIND", "THE", noun]
       expect shown[2].color == palette.of(:oh).color()
     }
 
     process.signal(:kill)
   })
-}
-
-// Returns the three words that follow this one, in the lowest row that has it.
-fn warning_after(word: Str, frame: tui.Frame) -> List<onlooker.Seen> {
-  for row in reverse onlooker.cells(frame) {
-    words = onlooker.read_words(row)
-    if words.find_where(each => each.text == word) is some(at) { return copy words[at + 1..at + 4] }
-  }
-
-  panic("it isn't shown")
 }
 
 test "the ending has the words that arrived and those that were sent, in their colors by then"
@@ -221,10 +205,10 @@ test "the ending has the words that arrived and those that were sent, in their c
     process = start_command("{seed} {option}", has_terminal: true)
     type_line(process, "s")
     expect becomes_true(1m, () => process.terminal_output().contains("or q to quit."))
-    shown = onlooker.terminal_after(process.terminal_output(), 80, 24)
-    expect warning_after("Words:", shown) == arrived
+    shown = frame_of(process)
+    expect onlooker.warning_after("Words:", shown) == arrived
 
-    sent = warning_after("said", shown)
+    sent = onlooker.warning_after("said", shown)
     expect sent.map(word => word.text).join(" ") == story.warning.first_text()
     expect sent.map(word => word.color) == arrived.map(word => word.color)
     expect shown.text().contains(story.warning.disaster)
@@ -242,12 +226,6 @@ test "the picture follows the size of the window" with scenarios {
     expect lines[1].size == 120 and lines[36].contains("Year ")
     process.signal(:kill)
   })
-}
-
-fn expect_silence(process: HostProcess, time: Duration) {
-  before = process.terminal_output().size
-  watch_for(time)
-  expect process.terminal_output().size == before
 }
 
 test "a paused picture follows the window, and is still before and after" with scenarios {
@@ -337,7 +315,7 @@ test "whenever time stands still, the picture has the window's size within a sec
       watch_for(1s)
 
       stage = Stage.new(Sheet { columns, rows, support: :ansi16 })
-      expect onlooker.terminal_after(process.terminal_output(), columns, rows).runs()[..rows - 1]
+      expect frame_of(process, columns, rows).runs()[..rows - 1]
         == stage.draw(story, chronicle.entries(story), season, hint).runs()
     }
 
@@ -411,11 +389,11 @@ test "on a narrow screen, the opening and both hints are whole" with scenarios {
     watch_for(1s)
     opening = "All that the village owns is in one boat, on a rope good for 300 years. "
       + "Old Maud leaves three words to be handed down: MIND THE BOAT."
-    expect screen(process, columns).words().list().join(" ").contains(opening)
+    expect onlooker.prose(screen(process, columns)).contains(opening)
     expect screen(process, columns).contains(playing)
 
     type_line(process, "")
-    expect screen(process, columns).words().list().join(" ").contains(opening)
+    expect onlooker.prose(screen(process, columns)).contains(opening)
     expect screen(process, columns).contains(paused)
     process.signal(:kill)
   })
@@ -576,11 +554,6 @@ test "piped lines each choose the next history, once the last has ended" with sc
   })
 }
 
-fn type_line(process: HostProcess, line: Str) {
-  process.type_text("{line}\r")
-  watch_for(100ms)
-}
-
 test "Enter pauses and resumes, s skips to the end, and q quits" with scenarios {
   with_tool(() => {
     process = start_command("0", has_terminal: true)
@@ -700,16 +673,6 @@ test "a signal ends it at once, and leaves the terminal fit for use, wherever th
   })
 }
 
-// Types the line, which has to leave the screen paused in this year, with all of these texts on it.
-fn expect_stop(process: HostProcess, line: Str, year: Int, texts: [Str] = []) {
-  type_line(process, line)
-  frame = onlooker.terminal_after(process.terminal_output(), 80, 24)
-  warning = onlooker.read_warning(frame, 1).map(word => word.text).join(" ")
-  shown = "{frame.text().words().list().join(" ")} {warning}"
-  expect shown.contains("Year {year} ") and shown.contains("Paused.")
-  for text in texts { expect shown.contains(text) }
-}
-
 test "n stops at each piece of news about words, and then stays in year 300" with scenarios {
   with_tool(() => {
     process = start_command("0", has_terminal: true)
@@ -818,8 +781,7 @@ test "however a season is reached, it is the picture that is seen straight throu
 
       type_line(process, keys)
       season = reached
-      expect onlooker.terminal_after(process.terminal_output(), 80, 24).runs()[..23]
-        == stage.draw(story, entries, season, :paused).runs()
+      expect frame_of(process).runs()[..23] == stage.draw(story, entries, season, :paused).runs()
     }
 
     process.signal(:kill)
@@ -952,7 +914,7 @@ test "the last question names the commands, and breaks no word on a narrow scree
     process.resize(30, 24)
     type_line(process, "s")
     watch_for(1s)
-    expect screen(process, 30).words().list().join(" ").ends_with(question)
+    expect onlooker.prose(screen(process, 30)).ends_with(question)
     process.signal(:kill)
   })
 }
@@ -979,7 +941,7 @@ test "after a skip the whole ending is on the screen, and it follows the window"
   with_tool(() => {
     process = start_command("0", has_terminal: true)
     type_line(process, "s")
-    frame = onlooker.terminal_after(process.terminal_output(), 80, 24)
+    frame = frame_of(process)
     expect frame.text().lines()[0].trim()
       == "THE THREE HUNDRED YEAR WARNING  an invented history, seed 0"
     expect onlooker.read_large_words(onlooker.cells(frame)[4..7], 1).map(word => word.text)
@@ -1036,7 +998,7 @@ test "the ending gains a line every two and a half seconds, even as the window c
       columns += 3
       process.resize(columns, 24)
       watch_for(1s)
-      expect onlooker.terminal_after(process.terminal_output(), columns, 24).runs()[..22]
+      expect frame_of(process, columns).runs()[..22]
         == finale.draw(story, line, Sheet { columns, rows: 24, support: :ansi16 }).runs()
       watch_for(1350ms)
       expect ending_shown(process, columns) == ending_of_seed_0[..line + 1]
@@ -1143,10 +1105,6 @@ test "a keeps the warning, and a seed or Enter starts a history with its own" wi
   })
 }
 
-fn frame_of(process: HostProcess) -> tui.Frame {
-  onlooker.terminal_after(process.terminal_output(), 80, 24)
-}
-
 // Returns a warning whose vowels have merged, so that both words wear this one's color.
 fn merged_warning(verb: Str, noun: Str, wears: Vowel) -> List<onlooker.Seen> {
   color = palette.color_of(wears, :ansi16)
@@ -1183,7 +1141,8 @@ test "w tells the same history again, with the next warning" with scenarios {
     expect onlooker.read_warning(frame_of(process), 1) == merged_warning("FLEE", "PEEL", :oo)
 
     type_line(process, "s")
-    expect warning_after("Words:", frame_of(process)) == merged_warning("FLAY", "PAIL", :aw)
+    expect onlooker.warning_after("Words:", frame_of(process))
+      == merged_warning("FLAY", "PAIL", :aw)
     expect screen(process).contains("Tamsin") and screen(process).contains("the pool hatches.")
     process.signal(:kill)
   })

@@ -160,6 +160,16 @@ pub fn read_warning(frame: tui.Frame, scale: Size?) -> List<Seen> {
   read_large_words(rows[years - 3 * size..years], size)
 }
 
+// Returns the three words that follow this one, in the lowest row that has it.
+pub fn warning_after(word: Str, frame: tui.Frame) -> List<Seen> {
+  for row in reverse cells(frame) {
+    words = read_words(row)
+    if words.find_where(each => each.text == word) is some(at) { return copy words[at + 1..at + 4] }
+  }
+
+  panic("it isn't shown")
+}
+
 // Returns what a terminal of this size shows once the text has been printed on it.
 pub fn terminal_after(printed: Str, columns: tui.Dimension, rows: tui.Dimension) -> tui.Frame {
   var pane = tui.Pane.new(columns, rows, 0)

@@ -18,7 +18,7 @@ test "the first screen says why the warning was left" {
 }
 
 test "on a narrow screen the news is wrapped, and not cut off" {
-  shown = screen(0, 0, Sheet { ..usual, columns: 44 }).text().words().list().join(" ")
+  shown = onlooker.prose(screen(0, 0, Sheet { ..usual, columns: 44 }).text())
   expect shown.ends_with(
     "for 300 years. Old Maud leaves three words to be handed down: MIND THE BOAT."
   )
