@@ -858,21 +858,14 @@ test "with --scroll, the hint breaks no word on a narrow screen" with scenarios 
   })
 }
 
-// Returns the clusters' names that this leaves on a screen of 30 by 24, in alphabetical order.
-fn names_in(printed: Str) -> List<Text> {
-  runs = onlooker.terminal_after(printed, 30, 24).runs().join([])
-  names =
-    runs.filter(run => run.style.reverse or (run.style.bold and run.style.background != :usual))
-  names.map(run => run.text).sorted()
-}
-
 test "at 30 by 24, all four clusters of seed 40 are named in year 95" with scenarios {
   setting = each("COLORTERM=truecolor", "NO_COLOR=1")
   with_tool(() => {
     process = start_command("{setting} 40", has_terminal: true)
     process.resize(30, 24)
     type_line(process, "y 95")
-    expect names_in(process.terminal_output()) == ["AW", "EE", "EYE+AY", "OH+OO"]
+    names = onlooker.names_in(frame_of(process, 30))
+    expect names.map(name => name.text).sorted() == ["AW", "EE", "EYE+AY", "OH+OO"]
     process.signal(:kill)
   })
 }
@@ -900,7 +893,8 @@ test "at 30 by 24 with --scroll, a crowded mouth has all its names" with scenari
     process.resize(30, 24)
     before = process.terminal_output().size
     type_line(process, "y {year}")
-    expect names_in(process.terminal_output()[before..]).join(" ") == names
+    plate = onlooker.terminal_after(process.terminal_output()[before..], 30, 24)
+    expect onlooker.names_in(plate).map(name => name.text).sorted().join(" ") == names
     process.signal(:kill)
   })
 }

@@ -1,4 +1,4 @@
-import ./onlooker { Cell }
+import ./onlooker { Cell, NameSeen }
 
 fn picture(story: History, season: Size) -> Text {
   Mosaic.new(80, 20, :plain).draw(story, season).text()
@@ -170,22 +170,6 @@ test "each cluster's name goes with it" {
   }
 }
 
-// Returns each run of letters in a picture of characters, with its row. Only names have letters,
-// once the face and the flicker are taken away.
-fn names_in(frame: tui.Frame) -> List<(Text, Int)> {
-  var names = List<(Text, Int)>()
-  for row, line in onlooker.cells(frame) {
-    letters = line.map(cell => {
-      is_home = cell.style == tui.Style { dim: true } and cell.glyph is 'a'..='z'
-      if cell.style.reverse or is_home { "{cell.glyph}" } else { " " }
-    })
-
-    for name in letters.join("").words() { names.push((name, row)) }
-  }
-
-  names
-}
-
 // Returns the picture with no face, whose teeth and nostril are letters too.
 fn faceless(columns: Size, rows: Size) -> Mosaic {
   var mosaic = Mosaic.new(columns, rows, :ansi16)
@@ -196,13 +180,14 @@ fn faceless(columns: Size, rows: Size) -> Mosaic {
 // Every name has to be whole. From 30 by 7 up each cluster has its own, and in a roomy picture that
 // is within a row of it.
 fn expect_names(mosaic: Mosaic, story: History, season: Size) {
-  (now, seen) = (story.seasons[season].speech, names_in(mosaic.draw(story, season)))
+  now = story.seasons[season].speech
+  seen = onlooker.names_in(mosaic.draw(story, season), with_homes: true)
   names = now.survivors().map(vowel => names_of(vowel, now).join("+"))
   homes = Vowel.all.map(home => home.label.lower_ascii())
-  for (name, _) in seen { expect names.has(name) or homes.has(name) }
+  for name in seen { expect names.has(name.text) or homes.has(name.text) }
 
   if mosaic.columns >= 30 and mosaic.rows >= 7 {
-    for name in names { expect seen.any(((text, _)) => text == name) }
+    for name in names { expect seen.any(each => each.text == name) }
   }
 
   is_cramped =
@@ -210,7 +195,7 @@ fn expect_names(mosaic: Mosaic, story: History, season: Size) {
   if is_cramped { return }
   for at, vowel in now.survivors() {
     own_row = now.place(vowel).y * mosaic.rows / 400
-    expect seen.any(((name, row)) => name == names[at] and (row - own_row).abs() <= 1)
+    expect seen.any(name => name.text == names[at] and (name.row - own_row).abs() <= 1)
   }
 }
 
@@ -273,10 +258,10 @@ test "however the vowels crowd, each has its whole name in its color, as near as
   now = crowd.speech()
   for (columns, rows) in [(30, 7), (30, 13), (30 + Int(more_columns), 7 + Int(more_rows) % 40)] {
     frame = names_alone(Mosaic { columns, rows, support: :ansi16, spots: [] }, now)
-    lines = onlooker.cells(frame)
+    (lines, seen) = (onlooker.cells(frame), onlooker.names_in(frame, with_homes: true))
     for vowel in now.survivors() {
       (name, place) = (names_of(vowel, now).join("+"), now.place(vowel))
-      [(_, row)] = names_in(frame).filter(((text, _)) => text == name) else panic("{name} is lost")
+      [NameSeen { row, .. }] = seen.filter(each => each.text == name) else panic("{name} is lost")
       own = name_columns(lines[row], vowel, :ansi16)
       expect own.size == name.size
 

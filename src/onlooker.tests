@@ -104,6 +104,31 @@ pub fn read_words(row: [Cell]) -> List<Seen> {
   words
 }
 
+pub data NameSeen { text: Text, row: Int }
+
+// Returns the clusters' names, which are the only text in a mouth that is on a ground of its own.
+// Names that touch are read as one. `with_homes` adds the old homes' faint names, and is only for a
+// picture of characters with no face or other text, which would have faint letters too.
+pub fn names_in(frame: tui.Frame, with_homes: Bool = false) -> List<NameSeen> {
+  var names = List<NameSeen>()
+  for row, line in cells(frame) {
+    for letters in line.chunks_by(cell => is_in_a_name(cell, with_homes)) {
+      if not is_in_a_name(letters[0], with_homes) { continue }
+      expect letters.all(letter => letter.style == letters[0].style)
+      names.push(NameSeen { text: letters.map(letter => "{letter.glyph}").join(""), row })
+    }
+  }
+
+  names
+}
+
+fn is_in_a_name(cell: Cell, with_homes: Bool) -> Bool {
+  Cell { glyph, style } = cell
+  style.reverse
+    or (style.bold and style.background != :usual)
+    or (with_homes and style == tui.Style { dim: true } and glyph is 'a'..='z')
+}
+
 const alphabet = "ABCDEFGHIKLMNOPRSTUWY"
 
 const specimen: List<Text> = [

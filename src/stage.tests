@@ -199,7 +199,7 @@ test "on any screen of 30 by 24 or larger, every cluster is named, with or witho
         stage.draw(story, entries, season, :blank),
         onlooker.terminal_after(plate, 80, 24),
       ] {
-        names = frame.runs().join([]).filter(run => run.style.reverse).map(run => run.text)
+        names = onlooker.names_in(frame).map(name => name.text)
         expect names.size == moment.speech.survivors().size
         expect names.join("+").split('+').map(name => Text(name)).sorted()
           == Vowel.all.map(vowel => Text(vowel.label)).sorted()
