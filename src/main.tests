@@ -11,7 +11,9 @@ import ./history { History }
 import ./mosaic { Mosaic }
 import ./onlooker { Upset }
 import ./palette
-import ./scenes/driver { expect_silence, expect_stop, frame_of, screen, type_line, watch_for }
+import ./scenes/driver {
+  Place, early_places, go_to, expect_silence, expect_stop, frame_of, screen, type_line, watch_for,
+}
 import ./scroll { Sheet }
 import ./stage { Hint, Stage }
 import ./vowels { Vowel }
@@ -268,46 +270,25 @@ test "the opening follows the window, and the years still start at the sixth sec
   })
 }
 
-// Each way in which time can stand still.
-type Standstill = year_0 | year_0_without_input | paused_in_year_0 | paused_later
-
-// Returns the season that it stands still in, and the hint that is shown.
-fn bring_to(standstill: Standstill, process: HostProcess) -> (Size, Hint) {
-  match standstill {
-    :year_0 => (0, :playing)
-    :year_0_without_input => {
-      // The first picture has the hint, which only goes when it is drawn again.
-      watch_for(10ms)
-      process.close_input()
-      process.resize(81, 24)
-      watch_for(300ms)
-      (0, :blank)
-    }
-    :paused_in_year_0 => {
-      type_line(process, "")
-      (0, :paused)
-    }
-    :paused_later => {
-      watch_for(6125ms)
-      type_line(process, "")
-      (3, :paused)
-    }
-  }
-}
-
 // The window is given this size, after a delay in milliseconds.
 data Resize { delay: u8, columns: u8, rows: u8 }
 type Resizes = List<Resize> where 1 <= it.size <= 4
 
 test "whenever time stands still, the picture has the window's size within a second" (
-  standstill: Standstill,
   resizes: Resizes,
 ) with scenarios {
   sim.set_max_delay(0ms)  // Otherwise a pause might come a season early.
+  (place, season, hint): (Place, Size, Hint) = each(
+    (:opening, 0, :playing),
+    (:opening_without_input, 0, :blank),
+    (:paused_in_opening, 0, :paused),
+    (:paused_in_season_3, 3, :paused),
+  )
+
   story = History.invent(0)
   with_tool(() => {
     process = start_command("0", has_terminal: true)
-    (season, hint) = bring_to(standstill, process)
+    go_to(place, process)
     for resize in resizes {
       (columns, rows) = (10 + Int(resize.columns) % 120, 5 + Int(resize.rows) % 40)
       watch_for(Duration.from_ms(resize.delay))
@@ -319,17 +300,16 @@ test "whenever time stands still, the picture has the window's size within a sec
         == stage.draw(story, chronicle.entries(story), season, hint).runs()
     }
 
-    is_paused = standstill is :paused_in_year_0 | :paused_later
-    expect_silence(process, if is_paused { 10s } else { 500ms })
+    expect_silence(process, if hint == :paused { 10s } else { 500ms })
     process.signal(:kill)
   })
 }
 
 test "a half-typed command still works after the window is resized" with scenarios {
-  standstill = each(Standstill.year_0, :paused_in_year_0, :paused_later)
+  place = each(Place.opening, :paused_in_opening, :paused_in_season_3)
   with_tool(() => {
     process = start_command("0", has_terminal: true)
-    _ = bring_to(standstill, process)
+    go_to(place, process)
     process.type_text("4")
     process.resize(100, 30)
     watch_for(1s)
@@ -340,11 +320,11 @@ test "a half-typed command still works after the window is resized" with scenari
 }
 
 test "with --scroll, resizing prints nothing" with scenarios {
-  standstill = each(Standstill.all)
+  place = each(early_places)
   with_tool(() => {
     process = start_command("0 --scroll", has_terminal: true)
     watch_for(10ms)
-    _ = bring_to(standstill, process)
+    go_to(place, process)
     process.resize(60, 30)
     expect_silence(process, 3s)
     process.signal(:kill)
@@ -352,10 +332,10 @@ test "with --scroll, resizing prints nothing" with scenarios {
 }
 
 test "a signal ends it at once, even while time stands still" with scenarios {
-  (standstill, arguments) = (each(Standstill.all), each("0", "0 --scroll"))
+  (place, arguments) = (each(early_places), each("0", "0 --scroll"))
   with_tool(() => {
     process = start_command(arguments, has_terminal: true)
-    _ = bring_to(standstill, process)
+    go_to(place, process)
     watch_for(1s)
     process.signal(:int)
     expect process.wait_for_exit(10ms) == Int(SignalKind.int.exit_code())
@@ -464,28 +444,10 @@ test "after Ctrl-Z and fg early in year 0, the opening is back" with scenarios {
   })
 }
 
-// Each place that a telling can be in.
-type Place =
-  | notice
-  | opening
-  | playing(year: u16)
-  | paused(year: u16)
-  | ending(lines: u8)
-  | question
-
-fn go_to(place: Place, process: HostProcess) {
-  type_line(process, match place {
-    :notice => "23\rw"
-    :opening => "0"
-    :playing(year) => "y {year % 300}\r"
-    :paused(year) => "y {year % 301}"
-    :ending(lines) => "y 300\r" + "\r".repeat(lines % 7)
-    :question => "s"
-  })
-}
-
 // The viewer goes to this place and stops the program for a time, while the shell has the screen.
 data Absence { place: Place, milliseconds: u16, upsets: List<Upset> }
+  where place != :opening_without_input  // Nothing could be typed after that.
+
 type Absences = List<Absence> where 1 <= it.size <= 3
 
 test "wherever the telling is, a second after fg the screen is as if no shell had touched it" (
@@ -494,13 +456,14 @@ test "wherever the telling is, a second after fg the screen is as if no shell ha
   with_tool(() => {
     process = start_command("0", has_terminal: true)
     for Absence { place, milliseconds, upsets } in absences {
+      if early_places.has(place) { type_line(process, "0") }
       go_to(place, process)
       before = frame_of(process)
       shell = upsets.map(upset => upset.printed()).join("")
       shown = frame_after_fg(process, shell, away: Duration.from_ms(milliseconds))
       expect shown.runs() == frame_of(process).runs() and shown.cursor == frame_of(process).cursor
 
-      if place is :paused(_) | :question {
+      if place is :paused_in_opening | :paused_in_season_3 | :paused(_) | :question {
         expect shown.runs() == before.runs()
         expect_silence(process, 3s)
       }

@@ -39,3 +39,47 @@ pub fn expect_stop(process: HostProcess, line: Str, year: Int, texts: [Str] = []
   expect shown.contains("Year {year} ") and shown.contains("Paused.")
   for text in texts { expect shown.contains(text) }
 }
+
+// Each place that a telling can be in.
+pub type Place =
+  | opening
+  | opening_without_input
+  | paused_in_opening
+  | paused_in_season_3
+  | notice
+  | playing(year: u16)
+  | paused(year: u16)
+  | ending(lines: u8)
+  | question
+
+// Time stands still in these, and the way to them is from the start of a telling. The other places
+// can be reached from anywhere.
+pub const early_places: List<Place> = [
+  :opening,
+  :opening_without_input,
+  :paused_in_opening,
+  :paused_in_season_3,
+]
+
+pub fn go_to(place: Place, process: HostProcess) {
+  match place {
+    :opening => {}
+    :opening_without_input => {
+      // The first picture has the hint, which only goes when it is drawn again.
+      watch_for(10ms)
+      process.close_input()
+      process.resize(81, 24)
+      watch_for(300ms)
+    }
+    :paused_in_opening => type_line(process, "")
+    :paused_in_season_3 => {
+      watch_for(6125ms)
+      type_line(process, "")
+    }
+    :notice => type_line(process, "23\rw")
+    :playing(year) => type_line(process, "y {year % 300}\r")
+    :paused(year) => type_line(process, "y {year % 301}")
+    :ending(lines) => type_line(process, "y 300\r" + "\r".repeat(lines % 7))
+    :question => type_line(process, "s")
+  }
+}
