@@ -11,14 +11,16 @@ import ./history { History }
 import ./mosaic { Mosaic }
 import ./onlooker { Upset }
 import ./palette
-import ./scenes/driver {
-  Place, early_places, go_to, expect_silence, expect_stop, frame_of, screen, type_line, watch_for,
-}
 import ./scroll { Sheet }
 import ./stage { Hint, Stage }
 import ./vowels { Vowel }
+import ./scenes/driver {
+  Place, clear_and_fg, early_places, expect_silence, expect_stop, frame_after_fg, frame_of, go_to,
+  ls_and_fg, screen, type_line, watch_for,
+}
+import ./scenes/wording { ending_of_seed_0, ending_shown, question, seeds_told, trails_of_seed_0 }
 
-fn with_tool(scene: fn()) { scenarios.run(main, autostart: false, scene) }
+pub fn with_tool(scene: fn()) { scenarios.run(main, autostart: false, scene) }
 
 test "a pipe gets the whole story in plain lines, labeled as invented" with scenarios {
   with_tool(() => {
@@ -89,11 +91,6 @@ test "in seed 7, both words change at once, and the verb's news comes first" wit
     expect_story(7, lines, "255cb03b036e69ba0938bb7e49d569e91892899d8c7244b0f08546042fb74e38")
   })
 }
-
-const trails_of_seed_0: List<Text> = [
-  "MIND became MAUND in 52, MOANED in 95, MOONED in 221, MOANED in 281.",
-  "BOAT became BOOT in 6, BEAT in 78, BITE in 130, BOUGHT in 199.",
-]
 
 test "in a pipe, the trails come just before the closing line" with scenarios {
   with_tool(() => {
@@ -392,19 +389,6 @@ test "the picture comes back whole after Ctrl-Z and fg" with scenarios {
   })
 }
 
-// Stops the program while a shell prints this, and returns the screen a second after its `fg`.
-fn frame_after_fg(process: HostProcess, shell: Str, away: Duration) -> tui.Frame {
-  process.signal(:stop)
-  watch_for(away)
-  before = process.terminal_output()
-  process.signal(:cont)
-  watch_for(1s)
-  onlooker.terminal_after(before + shell + process.terminal_output()[before.size..], 80, 24)
-}
-
-const clear_and_fg = "^Z\n[1]+  Stopped\n$ clear\n\u{1b}[H\u{1b}[2J$ fg\nout/main 0\n"
-const ls_and_fg = "^Z\n[1]+  Stopped\n$ ls\nREADME.md  out  src\n$ fg\nout/main 0\n"
-
 test "after Ctrl-Z, clear and fg, a pause is back, and goes on in the same year" with scenarios {
   with_tool(() => {
     process = start_command("0", has_terminal: true)
@@ -496,12 +480,6 @@ test "with --scroll, or on a dumb terminal, the cursor is never moved" with scen
     expect not process.terminal_output().contains("Year  50")
     expect not process.terminal_output().contains("\u{1b}[H")
     process.signal(:kill)
-  })
-}
-
-fn seeds_told(output: Str) -> List<Text> {
-  output.lines().filter_map(line => {
-    Text(try line.strip_prefix("THE THREE HUNDRED YEAR WARNING  an invented history, seed "))
   })
 }
 
@@ -862,8 +840,6 @@ test "at 30 by 24 with --scroll, a crowded mouth has all its names" with scenari
   })
 }
 
-const question = "Enter for another; any seed, warning, again, back, next, year 78 or q to quit."
-
 test "the last question names the commands, and breaks no word on a narrow screen" with scenarios {
   option = each("", "--scroll")
   with_tool(() => {
@@ -874,24 +850,6 @@ test "the last question names the commands, and breaks no word on a narrow scree
     expect onlooker.prose(screen(process, 30)).ends_with(question)
     process.signal(:kill)
   })
-}
-
-const ending_of_seed_0: List<Text> = [
-  "The message reaches Tamsin, twelfth Keeper of the Words: MOANED THE BOUGHT.",
-  "Solemnly, she kneels before all that was bought on Tuesday and moans, on one note, for eleven "
-    + "hours.",
-  "The shop will not take any of it back.",
-  "At the quay, the rope parts. All that they own sets off for Norway.",
-  trails_of_seed_0[0],
-  trails_of_seed_0[1],
-  "Old Maud had said MIND THE BOAT. This was an invented history, seed 0.",
-  question,
-]
-
-// Returns the sentences of seed 0's ending that are on the screen, with no word broken.
-fn ending_shown(process: HostProcess, columns: tui.Dimension = 80) -> List<Text> {
-  words = onlooker.prose(screen(process, columns))
-  ending_of_seed_0.filter(sentence => words.contains(sentence))
 }
 
 test "after a skip the whole ending is on the screen, and it follows the window" with scenarios {

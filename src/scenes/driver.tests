@@ -40,6 +40,19 @@ pub fn expect_stop(process: HostProcess, line: Str, year: Int, texts: [Str] = []
   for text in texts { expect shown.contains(text) }
 }
 
+// Stops the program while a shell prints this, and returns the screen a second after its `fg`.
+pub fn frame_after_fg(process: HostProcess, shell: Str, away: Duration) -> tui.Frame {
+  process.signal(:stop)
+  watch_for(away)
+  before = process.terminal_output()
+  process.signal(:cont)
+  watch_for(1s)
+  onlooker.terminal_after(before + shell + process.terminal_output()[before.size..], 80, 24)
+}
+
+pub const clear_and_fg = "^Z\n[1]+  Stopped\n$ clear\n\u{1b}[H\u{1b}[2J$ fg\nout/main 0\n"
+pub const ls_and_fg = "^Z\n[1]+  Stopped\n$ ls\nREADME.md  out  src\n$ fg\nout/main 0\n"
+
 // Each place that a telling can be in.
 pub type Place =
   | opening
