@@ -15,6 +15,17 @@ test "the picture comes back whole after Ctrl-Z and fg" with scenarios {
   with_tool(() => {
     process = start_command("0", has_terminal: true)
     watch_for(7s)
+    shown = frame_after_fg(process, ls_and_fg, away: 5s)
+    expect shown.runs() == frame_of(process).runs() and shown.text().contains(Hint.playing.full)
+    process.signal(:kill)
+  })
+}
+
+test "while the years go by, the picture mends itself after a shell prints, even with no signal"
+    with scenarios {
+  with_tool(() => {
+    process = start_command("0", has_terminal: true)
+    watch_for(7s)
     before = process.terminal_output()
     watch_for(2s)
     after = process.terminal_output()[before.size..]
