@@ -22,3 +22,11 @@ yes w | head -n 699 | "$PROGRAM" 4 --warning BOAT > many
 test "$(grep -c 'had said MIND THE BOAT' many)" = 100
 test "$(grep -c 'BAIT THE LINE' many)" = 100
 test "$(grep -c '^Passed over for arriving unchanged: BAIT THE LINE\.$' many)" = 100
+
+# Linux has a file that is always full.
+if [ -w /dev/full ]; then
+  status=0
+  "$PROGRAM" 0 < /dev/null > /dev/full 2> complaint || status=$?
+  test "$status" = 1
+  echo 'warning: "standard output": the disk is full' | cmp - complaint
+fi

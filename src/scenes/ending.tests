@@ -91,6 +91,33 @@ test "after a skip the whole ending is on the screen, and it follows the window"
   })
 }
 
+test "a short screen loses the trails and the deed's edges, and then the last lines"
+    with scenarios {
+  with_tool(() => {
+    process = start_command("0", has_terminal: true)
+    process.resize(80, 12)
+    type_line(process, "s")
+    rows = screen(process, 80, 12).trim_end().lines().map(row => onlooker.prose(row))
+    expect rows.size == 10
+    expect rows[..4] == [
+      "THE THREE HUNDRED YEAR WARNING an invented history, seed 0",
+      "/\\".repeat(40),
+      "MOANED THE BOUGHT",
+      ending_of_seed_0[0],
+    ]
+
+    expect rows[4..6].join(" ") == ending_of_seed_0[1]
+    expect rows[6..] == ending_of_seed_0[2..4] + ending_of_seed_0[6..]
+
+    process.resize(30, 10)
+    watch_for(1s)
+    fewer = screen(process, 30, 10).trim_end().lines().map(row => onlooker.prose(row))
+    expect fewer.size == 8 and fewer[..2] == ["an invented history, seed 0", "MOANED THE BOUGHT"]
+    expect fewer[2..5].join(" ") == ending_of_seed_0[0] and fewer[5..].join(" ") == question
+    process.signal(:kill)
+  })
+}
+
 test "seed 2601, with its long trail, also fits in 80 by 24" with scenarios {
   with_tool(() => {
     process = start_command("2601", has_terminal: true)

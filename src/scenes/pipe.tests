@@ -6,7 +6,7 @@ import ../chronicle
 import ../history { History }
 import ../main { with_tool }
 import ../onlooker
-import ./wording { seeds_told, trails_of_seed_0 }
+import ./wording { question, seeds_told, trails_of_seed_0 }
 
 test "a pipe gets the whole story in plain lines, labeled as invented" with scenarios {
   with_tool(() => {
@@ -102,6 +102,22 @@ test "piped lines each choose the next history, once the last has ended" with sc
 
     wrapped = run_command("18446744073709551615", input: "\n")
     expect seeds_told(wrapped.stdout) == ["18446744073709551615", "0"]
+  })
+}
+
+test "a piped s has nothing to skip, so the last question is asked again" with scenarios {
+  with_tool(() => {
+    expect run_command("0", input: "s\n").stdout == run_command("0").stdout + "\n{question}\n"
+  })
+}
+
+test "a piped line may end in LF, in CR LF or in nothing, and a seed may start with zeros"
+    with scenarios {
+  with_tool(() => {
+    told = run_command("0", input: "w\nq\n")
+    expect seeds_told(told.stdout) == ["0", "0"]
+    expect run_command("0", input: "w\r\nq\r\n") == told and run_command("0", input: "w") == told
+    expect seeds_told(run_command("0", input: "007\n").stdout) == ["0", "7"]
   })
 }
 

@@ -221,6 +221,24 @@ test "while what w passed over is up, every other command works as it would in y
   })
 }
 
+test "a second w replaces what the first passed over at once, and gets its own time"
+    with scenarios {
+  heading = "THE THREE HUNDRED YEAR WARNING an invented history, seed 496"
+  with_tool(() => {
+    process = start_command("496", has_terminal: true)
+    type_line(process, "w")
+    watch_for(900ms)
+    expect onlooker.prose(screen(process)) == "{heading} {notice("FLEE THE POOL, SEE THE FLAW")}"
+
+    type_line(process, "w")
+    expect onlooker.prose(screen(process)) == "{heading} {notice("FOOL THE TALL, STALL THE MULE")}"
+    expect_silence(process, 2350ms)
+    watch_for(100ms)
+    expect_opening(process, "PILE THE COAL")
+    process.signal(:kill)
+  })
+}
+
 test "what w passed over outlasts a stray line, a new size and fg, and is up no longer for them"
     with scenarios {
   with_tool(() => {

@@ -127,6 +127,45 @@ test "with --scroll, resizing prints nothing" with scenarios {
   })
 }
 
+// Returns what is printed for seed 0 in its first second, on a terminal of this size.
+fn first_printed(option: Str, columns: Int, rows: Int) -> Text {
+  process = start_command("0 {option}", has_terminal: true)
+  process.resize(columns, rows)
+  watch_for(1s)
+  process.signal(:kill)
+  process.terminal_output()
+}
+
+test "at 30 by 24, --scroll wraps the heading, and a redrawn screen leaves out the title"
+    with scenarios {
+  with_tool(() => {
+    scrolled = onlooker.terminal_after(first_printed("--scroll", 30, 24), 30, 24).text()
+    expect scrolled.lines()[..2]
+      == ["THE THREE HUNDRED YEAR WARNING", "an invented history, seed 0"]
+
+    redrawn = onlooker.terminal_after(first_printed("", 30, 24), 30, 24).text()
+    expect redrawn.lines()[0].trim() == "an invented history, seed 0"
+    expect not redrawn.contains("THREE HUNDRED")
+  })
+}
+
+test "at 120 by 40, the mouth is 80 by 20 with --scroll, and otherwise 120 by 32" with scenarios {
+  (option, columns, rows) = each(("--scroll", 80, 20), ("", 120, 32))
+  with_tool(() => {
+    lines = onlooker.terminal_after(first_printed(option, 120, 40), 120, 40).text().lines()
+    mouth = lines.filter(line => line.contains("::"))
+    expect mouth.size == rows and mouth.all(line => line.size == columns)
+    expect lines.all(line => line.char_count() <= columns)
+  })
+}
+
+test "a terminal that gives its size as 0 by 0 is taken to be 80 by 24" with scenarios {
+  option = each("", "--scroll")
+  with_tool(() => {
+    expect first_printed(option, 0, 0) == first_printed(option, 80, 24)
+  })
+}
+
 test "on a narrow screen, the opening and both hints are whole" with scenarios {
   columns: tui.Dimension = each(30, 40, 50)
   (playing, paused) = if columns < 50 {
