@@ -3,7 +3,7 @@ import colors { ColorSupport }
 import extra/tui
 import ./history { History }
 import ./pace
-import ./palette { Percent, Rgb, rgb }
+import ./palette { Percent, Rgb, dark, rgb }
 import ./profile { Part }
 import ./speech { Speech }
 import ./vowels { Point, Vowel }
@@ -165,10 +165,10 @@ table material(part: Part) -> (Rgb, Str, tui.Color) {
   :skin    => (rgb(0xe6ac70), ":", :usual)
   :nostril => (rgb(0x6a2414), "o", :usual)
   :lip     => (rgb(0xd4242c), "%", :red)
-  :tooth   => (rgb(0xf2e8d0), "H", :white)
+  :tooth   => (palette.ivory, "H", :white)
   :palate  => (rgb(0x8c1c24), "=", :red)
   :tongue  => (rgb(0xd8687a), "~", :red)
-  :hollow  => (rgb(0x0e0a14), " ", :usual)
+  :hollow  => (dark, " ", :usual)
 }
 
 // The tiles are laid in curved courses around the mouth, light and dark by turns.
@@ -185,7 +185,7 @@ fn Scene.stone(self, spot: Spot, support: ColorSupport) -> Rgb {
   claim if @tile(spot) is :border { palette.brightness(result) >= 66 }
   claim if @tile(spot) is :spark(_) { palette.brightness(result) >= 85 }
 
-  (dark, white) = (material(:hollow).0, rgb(0xffffff))
+  white = rgb(0xffffff)
   shade = spot.grain % 20
   match @tile(spot) {
     :face(:sky) if spot.grain < 22 => palette.gold  // A star.
@@ -246,7 +246,7 @@ pub fn Mosaic.draw(self, story: History, season: Size) -> tui.Frame {
 
 // Names each cluster, and then each old home whose hearth isn't hidden by one.
 fn Mosaic.add_labels(self, edit frame: tui.Frame, scene: Scene) {
-  (dark, is_rich) = (material(:hollow).0, palette.has_rich_color(@support))
+  is_rich = palette.has_rich_color(@support)
   var labels = @cluster_labels(scene.clusters)
   for home in Vowel.all {
     if scene.clusters.any(
@@ -332,7 +332,7 @@ fn Mosaic.cluster_labels(self, clusters: [Cluster]) -> List<Label> {
 fn Mosaic.name_of(self, cluster: Cluster) -> Name {
   color = palette.color_of(cluster.vowel, @support)
   style = if palette.has_rich_color(@support) {
-    tui.Style { color: material(:hollow).0.color(), background: color, bold: true }
+    tui.Style { color: dark.color(), background: color, bold: true }
   } else {
     tui.Style { color, reverse: true, bold: true }
   }
@@ -421,7 +421,7 @@ fn frieze_stone(column: Int, row: Int, middle: Int) -> Rgb {
   grain = noise(column, row + 1)
   if grain < 22 { return palette.gold }
   is_dark = (column + (2 * (row - middle) + 1).abs() / 2) / 3 % 2 == 0
-  material(:sky).0.mix(material(:hollow).0, grain % 20 + if is_dark { 32 } else { 0 })
+  material(:sky).0.mix(dark, grain % 20 + if is_dark { 32 } else { 0 })
 }
 
 // Returns a row of gold tiles.
@@ -434,7 +434,7 @@ pub fn gilding(columns: Size, support: ColorSupport) -> List<tui.Run> {
 }
 
 fn gold_leaf(column: Int, row: Int) -> Rgb {
-  palette.gold.mix(material(:hollow).0, noise(column, row) % 20 + (column + row) % 2 * 20)
+  palette.gold.mix(dark, noise(column, row) % 20 + (column + row) % 2 * 20)
 }
 
 fn two_tiles(upper: Rgb, lower: Rgb) -> tui.Run {

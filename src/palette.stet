@@ -1,4 +1,4 @@
-// The colors: six bright glasses for the vowels, and gold and ivory for the rest.
+// The colors: six bright glasses for the vowels, and the gold, ivory and dark that go with them.
 import colors { ColorSupport }
 import extra/tui
 import ./chronicle { Ink, Span }
@@ -30,6 +30,7 @@ pub fn Rgb.color(self) -> tui.Color { :rgb(@red, @green, @blue) }
 
 pub const gold = rgb(0xd9b25f)
 pub const ivory = rgb(0xf2e8d0)
+pub const dark = rgb(0x0e0a14)  // This is the inside of the mouth, and every shadow.
 
 // The second color is for a terminal with only 16, where the nearest might be another vowel's.
 table glass(vowel: Vowel) -> (Rgb, tui.Color) {
@@ -94,7 +95,7 @@ pub fn style(ink: Ink, now: Speech, support: ColorSupport) -> tui.Style {
 // Dark letters, cut into gold.
 pub fn engraved(support: ColorSupport) -> tui.Style {
   if not has_rich_color(support) { return tui.Style { reverse: true, bold: true } }
-  tui.Style { color: rgb(0x0e0a14).color(), background: gold.color(), bold: true }
+  tui.Style { color: dark.color(), background: gold.color(), bold: true }
 }
 
 pub fn runs(line: [Span], now: Speech, support: ColorSupport) -> List<tui.Run> {
