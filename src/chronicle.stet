@@ -114,12 +114,16 @@ pub fn entries(story: History) -> List<Entry> {
   all.sorted_by(entry => entry.season)
 }
 
+// Returns the word's spelling in each season.
+fn spellings_of(story: History, word: Word) -> List<Text> {
+  story.seasons.map(moment => word.heard(moment.speech).spelling)
+}
+
 fn respellings(story: History, word: Word) -> List<Entry> {
-  spans = story.seasons.map(moment => spoken(word, moment.speech))
-  seasons_with_news(spans.map(span => span.text)).map(season => Entry {
-    season,
-    topic: :words,
-    line: [spans[season - 1], plain(" wavers into "), spans[season], plain(".")],
+  seasons_with_news(spellings_of(story, word)).map(season => {
+    before = spoken(word, story.seasons[season - 1].speech)
+    after = spoken(word, story.seasons[season].speech)
+    Entry { season, topic: :words, line: [before, plain(" wavers into "), after, plain(".")] }
   })
 }
 
@@ -188,8 +192,7 @@ fn next_change(spellings: [Text], season: Size) -> Size? {
 
 // Returns a sentence such as "BOAT became BOOT in 6, BEAT in 78.", in the word's last color.
 fn trail(story: History, word: Word) -> Line {
-  spellings = story.seasons.map(moment => word.heard(moment.speech).spelling)
-  describe_trail(spellings, spoken(word, story.last_speech()).ink)
+  describe_trail(spellings_of(story, word), spoken(word, story.last_speech()).ink)
 }
 
 fn describe_trail(spellings: [Text], ink: Ink) -> Line {

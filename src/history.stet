@@ -117,7 +117,7 @@ fn draft(warning: Warning, take rng: Rng) -> List<Season> {
 fn restless_vowels(warning: Warning, season: Int) -> List<Vowel> {
   if season < 5 * seasons_per_year { return [warning.noun.vowel] }
   if season > last_restless_season { return [] }
-  Vowel.all.map(vowel => vowel)
+  Vowel.all
 }
 
 // A good history has a chase and a merger, takes each word through at least three spellings, is

@@ -12,12 +12,15 @@ pub fn Job.unwatched() -> Job { Job { level: none } }
 // Watches until the program ends. `sockets.receive_signals` would do this too, but it can catch any
 // signal, so the program would need more access.
 pub fn Job.watched() -> Job {
-  :held(level, _) = Signals.catch([:cont], false, 0) else return Job.unwatched()
+  // Nothing else needs the signal kept from it. `ms` is the time to clean up before a signal ends
+  // the program, which this one never does.
+  :held(level, _) = Signals.catch([:cont], mutes: false, ms: 0) else return Job.unwatched()
   Job { level }
 }
 
 // Returns whether the program has been continued since this was last asked, and is to go on.
 pub fn Job.was_continued(self) -> Bool {
   level = @level else return false
-  Signals.received(level, 0) is :ok(_) and tasks.sleep(time_to_be_killed) is :woke
+  has_signal = Signals.received(level, ms: 0) is :ok(_)  // This only looks, and doesn't wait.
+  has_signal and tasks.sleep(time_to_be_killed) is :woke
 }
