@@ -17,6 +17,13 @@ pub const title = "THE THREE HUNDRED YEAR WARNING"
 pub const question =
   "Enter for another; any seed, warning, again, back, next, year 78 or q to quit."
 
+// A hint says what can be typed. The brief one is for a screen that is too narrow for the other.
+pub table Hint | full: Str | brief: Str {
+  playing      | "Enter pauses; back, next, year 78, skip, quit" | "Enter pauses; b, n, y 78, s, q"
+  paused       | "Paused. Enter resumes; b back, n next, y YEAR" | "Paused. Enter, b, n, or y YEAR"
+  blank        | ""        | ""
+}
+
 // A word wavers if it changes, changes back and changes forward again, all within this time.
 const wavering_seasons = 4 * history.seasons_per_year
 

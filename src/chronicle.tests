@@ -227,3 +227,9 @@ test "each event names who did what to whom" {
   expect text_of(describe(:flees(:ee, :eye, true), 0)) == "EE dives for EYE's old home!"
   expect text_of(describe(:swallows(:oh, :oo), 0)) == "OH swallows OO. They will never part."
 }
+
+test "both hints name the three moves, at any width" {
+  hint = each(Hint.playing, :paused)
+  words = each(hint.full, hint.brief).words().map(word => word.trim_suffix(","))
+  for move in ["back", "next", "year"] { expect words.has(move) or words.has(move[..1]) }
+}

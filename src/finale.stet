@@ -2,10 +2,9 @@
 import extra/tui
 import ./chronicle { Line, Span, faint }
 import ./history { History }
+import ./layout { Sheet }
 import ./mosaic { Mosaic }
 import ./palette
-import ./scroll { Sheet }
-import ./stage
 
 // These are positions in the ending. The question is told last, as if it were one more line.
 const deed_line = 1
@@ -34,7 +33,7 @@ pub fn draw(story: History, last_told: Size, sheet: Sheet) -> tui.Frame {
   for at, Cued { line, row } in lay_out(story, sheet, frame.rows) {
     // On a tiny screen a row that is too wide is left out, since a part of a seed is another seed.
     if line <= last_told and tui.row_width(row) <= sheet.columns {
-      stage.put_centered(edit frame, at, row)
+      layout.put_centered(edit frame, at, row)
     }
   }
 
@@ -44,8 +43,8 @@ pub fn draw(story: History, last_told: Size, sheet: Sheet) -> tui.Frame {
 // This doesn't know how much has been told, so no line can move as the others appear.
 fn lay_out(story: History, sheet: Sheet, room: Size) -> List<Cued> {
   now = story.last_speech()
-  heading = palette.runs(stage.heading(story, sheet), now, sheet.support)
-  warning = stage.warning_rows(story.warning, now, sheet)
+  heading = palette.runs(layout.heading(story, sheet), now, sheet.support)
+  warning = layout.warning_rows(story.warning, now, sheet)
   lines = (chronicle.ending(story) + [[faint(chronicle.question)]]).map(line => {
     wrap_evenly(line, sheet.columns).map(row => palette.runs(row, now, sheet.support))
   })

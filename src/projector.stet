@@ -1,10 +1,10 @@
 // Animates a terminal by printing whole lines over the last ones.
 import extra/tui
-import ./chronicle { Entry, Line }
+import ./chronicle { Entry, Hint, Line }
 import ./finale
 import ./history { History }
-import ./scroll { Sheet }
-import ./stage { Hint, Stage }
+import ./layout { Sheet }
+import ./stage { Stage }
 
 const go_to_top = "\u{1b}[H"
 const erase_below = "\u{1b}[J"

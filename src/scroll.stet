@@ -1,28 +1,13 @@
 // A history as lines that are only ever added to, which suits a pipe, a file or a plain terminal.
-import colors { ColorSupport }
 import extra/tui
-import ./chronicle { Entry, Line, Span, faint, gold, plain }
+import ./chronicle { Entry, Line, faint, gold, plain }
 import ./history { History, Season }
+import ./layout { Sheet }
 import ./mosaic { Mosaic }
-import ./palette
 import ./speech { Speech }
 import ./warnings { Warning }
 
-// What the output is printed on.
-pub data Sheet { columns: Size, rows: Size, support: ColorSupport }
-
 const warning_columns = 19  // This leaves a gap after the longest, MOONED THE BOUGHT.
-
-// Returns the line as it is printed, wrapped to fit and with a line break after each row.
-pub fn Sheet.print(self, line: [Span], now: Speech) -> Text {
-  var printed = "", rows = tui.wrap(palette.runs(line, now, @support), @columns)
-  for edit row in rows {
-    tui.trim_row_end(edit row)
-    printed.add("{tui.format_runs(row, @support)}\n")
-  }
-
-  printed
-}
 
 // Returns the mouth as it is in one season, with the warning underneath.
 pub fn plate(story: History, at: Size, sheet: Sheet) -> Text {

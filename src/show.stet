@@ -3,15 +3,15 @@ import io
 import sockets
 import tasks
 import terminal
-import ./chronicle { Entry, Line }
+import ./chronicle { Entry, Hint, Line }
 import ./finale
 import ./history { History }
 import ./job { Job }
+import ./layout { Sheet }
 import ./pace
 import ./projector { Projector, Slide }
-import ./scroll { Sheet }
+import ./scroll
 import ./speech { Speech }
-import ./stage { Hint }
 import ./travel
 import ./viewer { Command, Viewer }
 import ./warnings { Warning }

@@ -1,23 +1,15 @@
 // One whole screen: the title, the mouth, the warning, the years and the latest news.
 import extra/tui
-import ./chronicle { Entry, Line, Span, Topic, faint, gold, plain }
+import ./chronicle { Entry, Hint, Line, Span, Topic, faint, gold, plain }
 import ./history { History }
+import ./layout { Sheet }
 import ./lettering
 import ./mosaic { Mosaic }
 import ./pace
 import ./palette
-import ./scroll { Sheet }
 import ./speech { Speech }
-import ./warnings { Warning }
 
 const news_seasons = 48  // News stays up this long, unless there is more.
-
-// A hint says what can be typed. The brief one is for a screen that is too narrow for the other.
-pub table Hint | full: Str | brief: Str {
-  playing      | "Enter pauses; back, next, year 78, skip, quit" | "Enter pauses; b, n, y 78, s, q"
-  paused       | "Paused. Enter resumes; b back, n next, y YEAR" | "Paused. Enter, b, n, or y YEAR"
-  blank        | ""        | ""
-}
 
 const slow_note = " time slows "
 
@@ -25,12 +17,12 @@ const slow_note = " time slows "
 const columns_for_years_and_hint =
   "Year 300 ".size + slow_note.size + max(Hint.playing.full.size, Hint.paused.full.size)
 
-// `scale` is the size of the warning's tiles, or none if there is only room for ordinary text.
+// `scale` is the size of the warning's tiles, if it is in large letters.
 pub type Stage { pub readonly sheet: Sheet, scale: Size?, mosaic: Mosaic, mosaic_rows: Size }
 
 // The layout depends on nothing but the sheet, whose last row is left free, to type on.
 pub fn Stage.new(sheet: Sheet) -> Stage {
-  scale = scale_for(sheet)
+  scale = layout.scale_for(sheet)
   warning_height = if scale is some(size) { lettering.height(size) } else { 1 }
   hint_rows = if has_hint_row(sheet) { 1 } else { 0 }
 
@@ -55,22 +47,19 @@ table vowel_news_rows(columns: Size) -> Size {
   else    => 1
 }
 
-fn scale_for(sheet: Sheet) -> Size? {
-  if sheet.columns >= 160 and sheet.rows >= 48 { return 2 }
-  if sheet.columns >= 80 and sheet.rows >= 22 { 1 } else { none }
-}
-
 // Returns every row of the screen but the last.
 pub fn Stage.draw(self, story: History, entries: [Entry], season: Size, hint: Hint) -> tui.Frame {
   now = story.seasons[season].speech
   var frame = tui.Frame.new((@sheet.columns, max(@sheet.rows - 1, 0)))
-  put_centered(edit frame, 0, @runs(heading(story, @sheet), now))
+  layout.put_centered(edit frame, 0, @runs(layout.heading(story, @sheet), now))
   frame.put_frame(0, 1, @mosaic.draw(story, season))
 
-  large = warning_rows(story.warning, now, @sheet)
+  large = layout.warning_rows(story.warning, now, @sheet)
   status = @status(story, season, hint).map(line => @runs(line, now))
   news = @news(story, entries, season)
-  for at, row in large + status + news { put_centered(edit frame, 1 + @mosaic_rows + at, row) }
+  for at, row in large + status + news {
+    layout.put_centered(edit frame, 1 + @mosaic_rows + at, row)
+  }
 
   frame
 }
@@ -78,13 +67,13 @@ pub fn Stage.draw(self, story: History, entries: [Entry], season: Size, hint: Hi
 // Returns the same rows with only the heading and one sentence, from before the history starts.
 pub fn Stage.draw_notice(self, story: History, sentence: [Span]) -> tui.Frame {
   var frame = tui.Frame.new((@sheet.columns, max(@sheet.rows - 1, 0)))
-  put_centered(edit frame, 0, @runs(heading(story, @sheet), Speech.first()))
+  layout.put_centered(edit frame, 0, @runs(layout.heading(story, @sheet), Speech.first()))
 
   var rows = @wrap(sentence, Speech.first())
   top = max((frame.rows - rows.size) / 2, 1)
   for at, edit row in rows {
     tui.trim_row_end(edit row)
-    put_centered(edit frame, top + at, row)
+    layout.put_centered(edit frame, top + at, row)
   }
 
   frame
@@ -96,24 +85,6 @@ fn Stage.runs(self, line: [Span], now: Speech) -> List<tui.Run> {
 
 fn Stage.wrap(self, line: [Span], now: Speech) -> List<List<tui.Run>> {
   tui.wrap(@runs(line, now), @sheet.columns)
-}
-
-pub fn put_centered(edit frame: tui.Frame, row: Int, runs: [tui.Run]) {
-  frame.put_row(max(frame.columns - tui.row_width(runs), 0) / 2, row, runs)
-}
-
-// Returns the warning as it is heard now, as large as the sheet allows.
-pub fn warning_rows(warning: Warning, now: Speech, sheet: Sheet) -> List<List<tui.Run>> {
-  runs = palette.runs(chronicle.warning_line(warning, now), now, sheet.support)
-  if scale_for(sheet) is some(scale) { lettering.enlarge(runs, scale) } else { [runs] }
-}
-
-// On a narrow screen the title gives way, and then the seed, since a part of it is another seed.
-pub fn heading(story: History, sheet: Sheet) -> Line {
-  label = chronicle.label(story)
-  if label.size > sheet.columns { return [faint("invented")] }
-  if chronicle.title.size + 2 + label.size > sheet.columns { return [faint(label)] }
-  [gold(chronicle.title), faint("  {label}")]
 }
 
 // Returns the years and the hint, in one row or two.

@@ -1,6 +1,7 @@
 import colors { ColorSupport }
 import ./archive
 import ./onlooker
+import ./scroll
 import ./vowels { Vowel }
 
 fn screen(seed: u64, season: Size, sheet: Sheet) -> tui.Frame {
@@ -101,12 +102,6 @@ test "news is shown for twelve years or until there is more, in its vowels' pres
     expect words.map(word => word.text).join("") == lines.join("").replace(" ", "")
     onlooker.expect_colors(words, story.warning, story.seasons[season].speech, :ansi16)
   }
-}
-
-test "both hints name the three moves, at any width" {
-  hint = each(Hint.playing, :paused)
-  words = each(hint.full, hint.brief).words().map(word => word.trim_suffix(","))
-  for move in ["back", "next", "year"] { expect words.has(move) or words.has(move[..1]) }
 }
 
 // A row can end at any space or hyphen, so text is compared without its spaces.

@@ -5,9 +5,9 @@ import server/scenarios { becomes_true, start_command }
 import ../chronicle
 import ../finale
 import ../history { History }
+import ../layout { Sheet }
 import ../main { with_tool }
 import ../onlooker
-import ../scroll { Sheet }
 import ./driver { expect_silence, frame_of, screen, type_line, watch_for }
 import ./wording { ending_of_seed_0, ending_shown, question, trails_of_seed_0 }
 

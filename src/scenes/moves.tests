@@ -1,13 +1,13 @@
 // Moving through time with b, n and y.
 import sim
 import server/scenarios { run_command, start_command }
-import ../chronicle
+import ../chronicle { Hint }
 import ../history { History }
+import ../layout { Sheet }
 import ../main { with_tool }
 import ../mosaic { Mosaic }
 import ../onlooker
-import ../scroll { Sheet }
-import ../stage { Hint, Stage }
+import ../stage { Stage }
 import ./driver { expect_silence, expect_stop, frame_of, screen, type_line, watch_for }
 
 test "n stops at each piece of news about words, and then stays in year 300" with scenarios {

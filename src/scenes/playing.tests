@@ -2,13 +2,13 @@
 import sim
 import extra/tui
 import server/scenarios { start_command }
-import ../chronicle
+import ../chronicle { Hint }
 import ../history { History }
+import ../layout { Sheet }
 import ../main { with_tool }
 import ../onlooker
 import ../palette
-import ../scroll { Sheet }
-import ../stage { Hint, Stage }
+import ../stage { Stage }
 import ./driver { frame_of, screen, type_line, watch_for }
 import ./wording { question }
 

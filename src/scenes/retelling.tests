@@ -1,10 +1,10 @@
 // Telling a history again: with the same warning at a, and with the next one at w.
 import extra/tui
 import server/scenarios { HostProcess, run_command, start_command }
+import ../chronicle { Hint }
 import ../main { with_tool }
 import ../onlooker
 import ../palette
-import ../stage { Hint }
 import ../vowels { Vowel }
 import ./driver {
   expect_silence, expect_stop, frame_after_fg, frame_of, ls_and_fg, screen, type_line, watch_for,

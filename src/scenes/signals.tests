@@ -2,9 +2,9 @@
 import unix { SignalKind }
 import extra/tui
 import server/scenarios { start_command }
+import ../chronicle { Hint }
 import ../main { with_tool }
 import ../onlooker { Upset }
-import ../stage { Hint }
 import ./driver {
   Place, clear_and_fg, early_places, expect_silence, expect_stop, frame_after_fg, frame_of, go_to,
   ls_and_fg, screen, type_line, watch_for,

@@ -4,12 +4,12 @@ import sha256
 import sim
 import extra/tui
 import server/scenarios { start_command }
-import ../chronicle
+import ../chronicle { Hint }
 import ../history { History }
+import ../layout { Sheet }
 import ../main { with_tool }
 import ../onlooker
-import ../scroll { Sheet }
-import ../stage { Hint, Stage }
+import ../stage { Stage }
 import ./driver {
   Place, early_places, expect_silence, frame_of, go_to, screen, type_line, watch_for,
 }

@@ -1,0 +1,47 @@
+// What all the screens share: the sheet that they are printed on, and how text is fitted to it.
+import colors { ColorSupport }
+import extra/tui
+import ./chronicle { Line, Span, faint, gold }
+import ./history { History }
+import ./lettering
+import ./palette
+import ./speech { Speech }
+import ./warnings { Warning }
+
+// What the output is printed on.
+pub data Sheet { columns: Size, rows: Size, support: ColorSupport }
+
+// Returns the line as it is printed, wrapped to fit and with a line break after each row.
+pub fn Sheet.print(self, line: [Span], now: Speech) -> Text {
+  var printed = "", rows = tui.wrap(palette.runs(line, now, @support), @columns)
+  for edit row in rows {
+    tui.trim_row_end(edit row)
+    printed.add("{tui.format_runs(row, @support)}\n")
+  }
+
+  printed
+}
+
+pub fn put_centered(edit frame: tui.Frame, row: Int, runs: [tui.Run]) {
+  frame.put_row(max(frame.columns - tui.row_width(runs), 0) / 2, row, runs)
+}
+
+// On a narrow screen the title gives way, and then the seed, since a part of it is another seed.
+pub fn heading(story: History, sheet: Sheet) -> Line {
+  label = chronicle.label(story)
+  if label.size > sheet.columns { return [faint("invented")] }
+  if chronicle.title.size + 2 + label.size > sheet.columns { return [faint(label)] }
+  [gold(chronicle.title), faint("  {label}")]
+}
+
+// Returns the size of the warning's tiles, or none if there is only room for ordinary text.
+pub fn scale_for(sheet: Sheet) -> Size? {
+  if sheet.columns >= 160 and sheet.rows >= 48 { return 2 }
+  if sheet.columns >= 80 and sheet.rows >= 22 { 1 } else { none }
+}
+
+// Returns the warning as it is heard now, as large as the sheet allows.
+pub fn warning_rows(warning: Warning, now: Speech, sheet: Sheet) -> List<List<tui.Run>> {
+  runs = palette.runs(chronicle.warning_line(warning, now), now, sheet.support)
+  if scale_for(sheet) is some(scale) { lettering.enlarge(runs, scale) } else { [runs] }
+}
