@@ -12,7 +12,7 @@ pub type Line = List<Span>
 pub type Topic = vowels | words
 pub data Entry { season: Size, topic: Topic, line: Line }
 
-pub const title = "THE THREE HUNDRED YEAR WARNING"
+const title = "THE THREE HUNDRED YEAR WARNING"
 
 pub const question =
   "Enter for another; any seed, warning, again, back, next, year 78 or q to quit."
@@ -66,6 +66,11 @@ pub fn warning_line(warning: Warning, now: Speech) -> Line {
 }
 
 pub fn label(story: History) -> Text { "an invented history, seed {story.seed}" }
+
+pub fn heading(story: History) -> Line { [gold(title), faint("  {label(story)}")] }
+
+// This is as wide in every year, so that what follows it stays in its column.
+pub fn padded_year(season: Size) -> Text { "Year {"{history.year_of(season)}".pad_start(3)}" }
 
 fn name_from(names: [Text], story: History) -> Str { names[Int(story.seed % u64(names.size))] }
 

@@ -1,7 +1,7 @@
 // What all the screens share: the sheet that they are printed on, and how text is fitted to it.
 import colors { ColorSupport }
 import extra/tui
-import ./chronicle { Line, Span, faint, gold }
+import ./chronicle { Line, Span, faint }
 import ./history { History }
 import ./lettering
 import ./palette
@@ -28,10 +28,9 @@ pub fn put_centered(edit frame: tui.Frame, row: Int, runs: [tui.Run]) {
 
 // On a narrow screen the title gives way, and then the seed, since a part of it is another seed.
 pub fn heading(story: History, sheet: Sheet) -> Line {
-  label = chronicle.label(story)
-  if label.size > sheet.columns { return [faint("invented")] }
-  if chronicle.title.size + 2 + label.size > sheet.columns { return [faint(label)] }
-  [gold(chronicle.title), faint("  {label}")]
+  (full, label) = (chronicle.heading(story), chronicle.label(story))
+  if chronicle.text_of(full).size <= sheet.columns { return full }
+  [faint(if label.size <= sheet.columns { label } else { "invented" })]
 }
 
 // Returns the size of the warning's tiles, or none if there is only room for ordinary text.

@@ -1,6 +1,6 @@
 // A history as lines that are only ever added to, which suits a pipe, a file or a plain terminal.
 import extra/tui
-import ./chronicle { Entry, Line, faint, gold, plain }
+import ./chronicle { Entry, faint, plain }
 import ./history { History, Season }
 import ./layout { Sheet }
 import ./mosaic { Mosaic }
@@ -35,9 +35,9 @@ pub fn opening(story: History, passed_over: [Warning], sheet: Sheet) -> Text {
     sheet.print(chronicle.passing_over(passed_over), Speech.first())
   }
 
-  heading: Line = [gold(chronicle.title), faint("  {chronicle.label(story)}")]
+  heading = sheet.print(chronicle.heading(story), Speech.first())
   lines = chronicle.opening(story).map(line => sheet.print(line, Speech.first()))
-  "{notice}{sheet.print(heading, Speech.first())}\n{lines.join("")}"
+  "{notice}{heading}\n{lines.join("")}"
 }
 
 // Returns what is printed as a season goes by, which is usually nothing.
@@ -53,7 +53,7 @@ pub fn visit(story: History, entries: [Entry], at: Size, sheet: Sheet) -> Text {
 
 fn dated_news(story: History, entries: [Entry], at: Size, sheet: Sheet) -> Text {
   now = story.seasons[at].speech
-  year = faint("Year {"{history.year_of(at)}".pad_start(3)}  ")
+  year = faint("{chronicle.padded_year(at)}  ")
   gap = plain(" ".repeat(warning_columns - story.warning.text(now).size))
   var printed = ""
   for entry in entries.filter(entry => entry.season == at) {

@@ -50,8 +50,7 @@ table vowel_news_rows(columns: Size) -> Size {
 // Returns every row of the screen but the last.
 pub fn Stage.draw(self, story: History, entries: [Entry], season: Size, hint: Hint) -> tui.Frame {
   now = story.seasons[season].speech
-  var frame = tui.Frame.new((@sheet.columns, max(@sheet.rows - 1, 0)))
-  layout.put_centered(edit frame, 0, @runs(layout.heading(story, @sheet), now))
+  var frame = @headed_frame(story)
   frame.put_frame(0, 1, @mosaic.draw(story, season))
 
   large = layout.warning_rows(story.warning, now, @sheet)
@@ -66,16 +65,20 @@ pub fn Stage.draw(self, story: History, entries: [Entry], season: Size, hint: Hi
 
 // Returns the same rows with only the heading and one sentence, from before the history starts.
 pub fn Stage.draw_notice(self, story: History, sentence: [Span]) -> tui.Frame {
-  var frame = tui.Frame.new((@sheet.columns, max(@sheet.rows - 1, 0)))
-  layout.put_centered(edit frame, 0, @runs(layout.heading(story, @sheet), Speech.first()))
-
-  var rows = @wrap(sentence, Speech.first())
+  var frame = @headed_frame(story), rows = @wrap(sentence, Speech.first())
   top = max((frame.rows - rows.size) / 2, 1)
   for at, edit row in rows {
     tui.trim_row_end(edit row)
     layout.put_centered(edit frame, top + at, row)
   }
 
+  frame
+}
+
+// The heading is in no vowel's color, so it is the same in every season.
+fn Stage.headed_frame(self, story: History) -> tui.Frame {
+  var frame = tui.Frame.new((@sheet.columns, max(@sheet.rows - 1, 0)))
+  layout.put_centered(edit frame, 0, @runs(layout.heading(story, @sheet), Speech.first()))
   frame
 }
 
@@ -95,7 +98,7 @@ fn Stage.status(self, story: History, season: Size, hint: Hint) -> List<Line> {
 }
 
 fn Stage.years(self, story: History, season: Size, hint: Str) -> Line {
-  year = "Year {"{history.year_of(season)}".pad_start(3)} "
+  year = "{chronicle.padded_year(season)} "
   is_slow = pace.has_near_collision(story.seasons[season].speech)
   note = if is_slow { Text(slow_note) } else { " ".repeat(slow_note.size) }
   length = max(@sheet.columns - 2 - year.size - note.size - hint.size, 0)
