@@ -88,28 +88,57 @@ pub fn opening(story: History) -> List<Line> {
   ]
 }
 
-pub fn ending(story: History) -> List<Line> {
+// The ending's lines, in the order in which they are told. The question comes as if it were one
+// more.
+pub type EndingLine =
+  | arrival
+  | deed
+  | sequel
+  | disaster
+  | verb_trail
+  | noun_trail
+  | closing
+  | question
+
+pub const first_of_ending = EndingLine.all[0]
+
+pub fn EndingLine.next(self) -> EndingLine {
+  require self != :question
+
+  EndingLine.all[Int(self) + 1]
+}
+
+pub fn EndingLine.is_after(self, other: EndingLine) -> Bool { Int(self) > Int(other) }
+
+pub fn EndingLine.is_trail(self) -> Bool { self is :verb_trail | :noun_trail }
+
+pub fn ending(story: History, line: EndingLine) -> Line {
   // The descendant is given the words of the last season, and they aren't the ones that were sent.
   spec verb = story.warning.verb
   spec noun = story.warning.noun
-  spec arrival = story.seasons[history.last_season].speech
-  claim says(result[0][1], verb, arrival) and says(result[0][3], noun, arrival)
-  claim result[0][1].text != verb.first_spelling() or result[0][3].text != noun.first_spelling()
+  spec last = story.seasons[history.last_season].speech
+  claim if line == :arrival { says(result[1], verb, last) and says(result[3], noun, last) }
+  claim if line == :arrival {
+    result[1].text != verb.first_spelling() or result[3].text != noun.first_spelling()
+  }
 
   (warning, now) = (story.warning, story.last_speech())
-  [
-    [plain("The message reaches {name_from(keepers, story)}, twelfth Keeper of the Words: ")]
+  match line {
+    :arrival => [
+      plain("The message reaches {name_from(keepers, story)}, twelfth Keeper of the Words: "),
+    ]
       + warning_line(warning, now)
-      + [plain(".")],
-    [gold("Solemnly, she {warning.deed(now)}")],
-    [plain(warning.noun.reading(now).sequel)],
-    [plain(warning.disaster)],
-    trail(story, warning.verb),
-    trail(story, warning.noun),
-    [faint("{name_from(ancestors, story)} had said ")]
+      + [plain(".")]
+    :deed => [gold("Solemnly, she {warning.deed(now)}")]
+    :sequel => [plain(warning.noun.reading(now).sequel)]
+    :disaster => [plain(warning.disaster)]
+    :verb_trail => trail(story, warning.verb)
+    :noun_trail => trail(story, warning.noun)
+    :closing => [faint("{name_from(ancestors, story)} had said ")]
       + warning_line(warning, Speech.first())
-      + [faint(". This was {label(story)}.")],
-  ]
+      + [faint(". This was {label(story)}.")]
+    :question => [faint(question)]
+  }
 }
 
 // Returns all the news of the three centuries, in order. In one season, that of the vowels comes

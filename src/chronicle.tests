@@ -127,17 +127,16 @@ test "a reader of the news alone learns every spelling that the warning ever had
 
 test "the descendant acts on the words that arrived" (seed: u64) {
   story = each(onlooker.tellings(seed))
-  lines = ending(story).map(line => text_of(line))
   [verb, _, noun] = story.warning.text(story.last_speech()).words().list() else panic("three words")
   deed = story.warning.verb.readings.first_where(reading => reading.spelling == verb)
     else panic("no verb")
   thing = story.warning.noun.readings.first_where(reading => reading.spelling == noun)
     else panic("no noun")
 
-  expect lines[0].ends_with(": {verb} THE {noun}.")
-  expect lines[1] == "Solemnly, she " + deed.sense.replace("_", thing.sense)
-  expect lines[2] == thing.sequel
-  expect lines[6].ends_with("This was an invented history, seed {seed}.")
+  expect text_of(ending(story, :arrival)).ends_with(": {verb} THE {noun}.")
+  expect text_of(ending(story, :deed)) == "Solemnly, she " + deed.sense.replace("_", thing.sense)
+  expect text_of(ending(story, :sequel)) == thing.sequel
+  expect text_of(ending(story, :closing)).ends_with("This was an invented history, seed {seed}.")
 }
 
 // Each pair is a spelling, and the number of seasons for which the word keeps it.
@@ -158,7 +157,9 @@ test "ten years are counted by the printed years, and not by seasons" {
   expect trail_of([("A", 4), ("B", 39), ("A", 1)]) == "A held on."
 }
 
-fn trails_told(story: History) -> List<Text> { ending(story)[4..6].map(line => text_of(line)) }
+fn trails_told(story: History) -> List<Text> {
+  [text_of(ending(story, :verb_trail)), text_of(ending(story, :noun_trail))]
+}
 
 test "the ending has each word's trail, the verb's first" {
   expect trails_told(History.invent(2)) == [
@@ -182,12 +183,13 @@ test "under any warning, the news of the vowels and the people's names are the s
   of_vowels = entries(own).filter(entry => entry.topic == :vowels)
   for story in onlooker.tellings(seed) {
     expect entries(story).filter(entry => entry.topic == :vowels) == of_vowels
-    expect opening(story)[1][0] == opening(own)[1][0] and ending(story)[0][0] == ending(own)[0][0]
+    expect opening(story)[1][0] == opening(own)[1][0]
+    expect ending(story, :arrival)[0] == ending(own, :arrival)[0]
   }
 }
 
 test "in seed 2, all of SEE's trail is in the ink of AY, which swallowed EE" {
-  inked = ending(History.invent(2))[4].filter(span => span.ink == :vowel(:ay))
+  inked = ending(History.invent(2), :verb_trail).filter(span => span.ink == :vowel(:ay))
   expect inked.map(span => span.text) == ["SEE", "SIGH", "SAY", "SIGH", "SAY"]
 }
 

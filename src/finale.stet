@@ -1,38 +1,41 @@
 // The ending's own screen: the warning as it arrived, what was done about it, and how it got there.
 import extra/tui
-import ./chronicle { Line, Span, faint }
+import ./chronicle { EndingLine, Line, Span, first_of_ending }
 import ./history { History }
 import ./layout { Sheet }
 import ./mosaic { Mosaic }
 import ./palette
 
-// These are positions in the ending. The question is told last, as if it were one more line.
-const deed_line = 1
-const trail_lines = [4, 5]
-pub const question_line = 7
-
 // One is to type on, and the other is for Enter to move to, so that it doesn't scroll the screen.
 const free_rows = 2
 
 const least_mouth_rows = 13  // With fewer, the names crowd each other off their clusters.
+const heading_rows = 1
 const plaque_margin = 2
+const plaque_edge_rows = 2  // One is above the deed, and one is below it.
+
+// If there is room, a blank row sets each of these apart from what is above it.
+const lines_under_a_gap: List<EndingLine> = [first_of_ending, :verb_trail]
 
 // Ordinary spaces are dropped from the end of a row, even if they are gold.
 const hard_space = "\u{a0}"
 
 type Row = List<tui.Run>
 
-// A row of the screen, which is blank until this line of the ending is told.
-data Cued { line: Size, row: Row }
+// A line of the ending, wrapped to fit the screen.
+data Paragraph { line: EndingLine, rows: List<Row> }
 
-fn cued(line: Size, rows: [Row]) -> List<Cued> { rows.map(row => Cued { line, row }) }
+// A row of the screen, which is blank until this line of the ending is told.
+data Cued { line: EndingLine, row: Row }
+
+fn cued(line: EndingLine, rows: [Row]) -> List<Cued> { rows.map(row => Cued { line, row }) }
 
 // Returns all but the free rows of the screen, with the ending told as far as this line.
-pub fn draw(story: History, last_told: Size, sheet: Sheet) -> tui.Frame {
+pub fn draw(story: History, last_told: EndingLine, sheet: Sheet) -> tui.Frame {
   var frame = tui.Frame.new((sheet.columns, max(sheet.rows - free_rows, 0)))
   for at, Cued { line, row } in lay_out(story, sheet, frame.rows) {
     // On a tiny screen a row that is too wide is left out, since a part of a seed is another seed.
-    if line <= last_told and tui.row_width(row) <= sheet.columns {
+    if not line.is_after(last_told) and tui.row_width(row) <= sheet.columns {
       layout.put_centered(edit frame, at, row)
     }
   }
@@ -45,28 +48,31 @@ fn lay_out(story: History, sheet: Sheet, room: Size) -> List<Cued> {
   now = story.last_speech()
   heading = palette.runs(layout.heading(story, sheet), now, sheet.support)
   warning = layout.warning_rows(story.warning, now, sheet)
-  lines = (chronicle.ending(story) + [[faint(chronicle.question)]]).map(line => {
-    wrap_evenly(line, sheet.columns).map(row => palette.runs(row, now, sheet.support))
+  text = EndingLine.all.map(line => {
+    rows = wrap_evenly(chronicle.ending(story, line), sheet.columns)
+    Paragraph { line, rows: rows.map(row => palette.runs(row, now, sheet.support)) }
   })
 
   // The rows that are left over go to these, in this order, and then to the tiles.
-  trail_rows = trail_lines.sum(line => lines[line].size)
-  var spare = room - 1 - warning.size - (lines.sum(rows => rows.size) - trail_rows)
+  trail_rows = text.sum(each => if each.line.is_trail() { each.rows.size } else { 0 })
+  var spare = room - heading_rows - warning.size - (text.sum(each => each.rows.size) - trail_rows)
   has_trails = spend(edit spare, trail_rows)
-  has_edges = spend(edit spare, 2)
-  has_gaps = spend(edit spare, 2)
+  has_edges = spend(edit spare, plaque_edge_rows)
+  has_gaps = spend(edit spare, lines_under_a_gap.size)
   (above, below) = tiles(story, sheet, max(spare, 0))
 
-  var body = cued(0, [heading] + above + warning)
-  for line, rows in lines[..question_line] {
-    if has_gaps and (line == 0 or line == trail_lines[0]) { body.push(Cued { line, row: [] }) }
-    if trail_lines.has(line) and not has_trails { continue }
-    body += cued(line, if line == deed_line { plaque(rows, has_edges, sheet) } else { rows })
+  var body = cued(first_of_ending, [heading] + above + warning), question = List<Cued>()
+  for Paragraph { line, rows } in text {
+    if has_gaps and lines_under_a_gap.has(line) { body.push(Cued { line, row: [] }) }
+    match line {
+      :deed => body += cued(line, plaque(rows, has_edges, sheet))
+      :question => question = cued(line, rows)
+      else => if has_trails or not line.is_trail() { body += cued(line, rows) }
+    }
   }
 
   // A screen that is too small for all of the text still has to say what can be typed.
-  question = cued(question_line, lines[question_line])
-  body += cued(0, below)
+  body += cued(first_of_ending, below)
   body.truncate(max(room - question.size, 0))
   body + question
 }

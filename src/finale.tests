@@ -1,26 +1,30 @@
 import colors { ColorSupport }
 import ./archive
-import ./chronicle { plain }
+import ./chronicle { faint, plain }
 import ./onlooker
 
 const usual = Sheet { columns: 80, rows: 24, support: :true_color }
 
 fn reading(frame: tui.Frame) -> Text { onlooker.prose(frame.text()) }
 
-fn sentences(story: History) -> List<Text> {
-  chronicle.ending(story).map(line => chronicle.text_of(line)) + [chronicle.question]
+fn sentence(story: History, line: EndingLine) -> Text {
+  chronicle.text_of(chronicle.ending(story, line))
 }
 
 fn expect_whole_text(story: History, sheet: Sheet) {
-  frame = draw(story, question_line, sheet)
-  (shown, told) = (reading(frame), sentences(story))
-  for sentence in told[..4] + told[6..] { expect shown.contains(sentence) }
+  frame = draw(story, :question, sheet)
+  shown = reading(frame)
+  for line in EndingLine.all {
+    if line is not :verb_trail | :noun_trail { expect shown.contains(sentence(story, line)) }
+  }
+
   expect frame.text().lines()[0].contains("invented")
-  expect shown.contains(told[4]) == shown.contains(told[5])
-  if shown.contains(told[4]) { return }
+  trails = [sentence(story, :verb_trail), sentence(story, :noun_trail)]
+  if trails.all(trail => shown.contains(trail)) { return }
+  expect not trails.any(trail => shown.contains(trail))
 
   // The trails are only left out if they need more rows than have no words on them.
-  needed = told[4..6].sum(trail => tui.wrap([tui.Run { text: trail }], sheet.columns).size)
+  needed = trails.sum(trail => tui.wrap([tui.Run { text: trail }], sheet.columns).size)
   wordy =
     frame.text().lines().count(row => row.bytes.any(byte => byte.is_letter() or byte.is_digit()))
   expect sheet.columns < 80 and needed > frame.rows - wordy and not shown.contains("became")
@@ -87,14 +91,15 @@ test "the lines appear one at a time, and nothing that is on the screen moves" (
 ) {
   story = History.invent(seed)
   sheet = Sheet { columns: 30 + more_columns % 100, rows: 24 + more_rows % 20, support: :ansi16 }
-  whole = draw(story, question_line, sheet)
-  (last_rows, last_words, told) = (whole.runs(), reading(whole), sentences(story))
-  for last_told in 0..question_line {
+  whole = draw(story, :question, sheet)
+  (last_rows, last_words) = (whole.runs(), reading(whole))
+  told = EndingLine.all.map(line => sentence(story, line))
+  for last_at, last_told in EndingLine.all {
     frame = draw(story, last_told, sheet)
     for at, row in frame.runs() { expect row.is_empty() or row == last_rows[at] }
     shown = reading(frame)
-    for line, sentence in told {
-      expect shown.contains(sentence) == (line <= last_told and last_words.contains(sentence))
+    for at, words in told {
+      expect shown.contains(words) == (at <= last_at and last_words.contains(words))
     }
   }
 }
@@ -103,7 +108,7 @@ test "the warning that arrived is as large as it was, and every spelling is in i
   (columns, rows, scale): (Size, Size, Size?) =
     each((30, 24, none), (79, 24, none), (80, 24, 1), (159, 48, 1), (160, 48, 2))
   story = History.invent(each(u64(0), 2, 2601))
-  cells = onlooker.cells(draw(story, question_line, Sheet { columns, rows, support: :ansi16 }))
+  cells = onlooker.cells(draw(story, :question, Sheet { columns, rows, support: :ansi16 }))
   arrived = onlooker.warning_to_see(story.warning, story.seasons[1200].speech, :ansi16)
   if scale is some(size) {
     bottom =
@@ -125,18 +130,18 @@ test "the deed is the only text that is on a bright ground" {
   }
 
   story = History.invent(u64(each(0..4)))
-  runs = draw(story, question_line, sheet).runs().join([])
+  runs = draw(story, :question, sheet).runs().join([])
   bright = runs.filter(run => {
     (run.style.reverse or run.style.background != :usual) and run.text.bytes.any(b => b.is_letter())
   })
 
-  expect onlooker.prose(bright.map(run => run.text).join(" ")) == sentences(story)[1]
+  expect onlooker.prose(bright.map(run => run.text).join(" ")) == sentence(story, :deed)
 }
 
 test "the mouth is whole where there is room for it, and otherwise absent" {
   (story, columns) = (History.invent(0), each(30, 80, 120))
   for rows in 24..50 {
-    text = draw(story, 0, Sheet { columns, rows, support: :ansi16 }).text()
+    text = draw(story, first_of_ending, Sheet { columns, rows, support: :ansi16 }).text()
     face = text.lines().filter(row => row.contains("::"))
     expect face == Mosaic.new(columns, face.size, :ansi16).draw(story, 1200).text().lines()
     expect if face.is_empty() { rows < 49 } else { face.size >= 13 and text.contains("AW+EE+OO") }
@@ -148,6 +153,6 @@ test "a screen of any size can be drawn, and a short one still has the question"
   rows: u8,
   support: ColorSupport,
 ) {
-  frame = draw(History.invent(7), question_line, Sheet { columns, rows: rows / 4, support })
+  frame = draw(History.invent(7), :question, Sheet { columns, rows: rows / 4, support })
   expect columns < 30 or rows / 4 < 6 or reading(frame).ends_with(chronicle.question)
 }

@@ -1,6 +1,6 @@
 // Animates a terminal by printing whole lines over the last ones.
 import extra/tui
-import ./chronicle { Entry, Hint, Line }
+import ./chronicle { EndingLine, Entry, Hint, Line }
 import ./finale
 import ./history { History }
 import ./layout { Sheet }
@@ -21,7 +21,7 @@ fn go_to_row(row: Size) -> Text { "\u{1b}[{row}d" }
 const seasons_to_mend = 8
 
 // All that a picture depends on, besides its history and its sheet.
-pub type Slide = notice(Line) | season(Size, Hint) | ending(last_told: Size)
+pub type Slide = notice(Line) | season(Size, Hint) | ending(last_told: EndingLine)
 
 // `shown` has the lines that were last put on the screen.
 pub type Projector { stage: Stage, shown: List<Text> = [] }

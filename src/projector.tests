@@ -38,23 +38,23 @@ test "nothing scrolls in the ending, even as lines are typed, and none of them i
   entries = chronicle.entries(story)
   var film = Projector.new(sheet)
   var printed = film.show(story, entries, :season(1200, :paused), sheet)
-  for line in 0..=finale.question_line {
+  for line in EndingLine.all {
     printed.add("{film.show(story, entries, :ending(line), sheet)}boat\n")
     film.forget_screen()
   }
 
-  printed.add(film.show(story, entries, :ending(finale.question_line), sheet))
+  printed.add(film.show(story, entries, :ending(:question), sheet))
   var pane = tui.Pane.new(80, 24, 0)
   _ = pane.push(printed.replace("\n", "\r\n").bytes)
   expect pane.lines_scrolled == 0
-  expect pane.frame(0).runs() == finale.draw(story, finale.question_line, sheet).runs() + [[], []]
+  expect pane.frame(0).runs() == finale.draw(story, :question, sheet).runs() + [[], []]
 }
 
 test "what is being typed stays where it is while the ending is told" {
   story = History.invent(0)
   var film = Projector.new(sheet), printed = ""
-  for line, key in "year 278".char_list() {
-    printed.add("{film.show(story, [], :ending(line), sheet)}{key}")
+  for at, key in "year 278".char_list() {
+    printed.add("{film.show(story, [], :ending(EndingLine.all[at]), sheet)}{key}")
   }
 
   expect onlooker.terminal_after(printed, 80, 24).text().lines()[22].trim_end() == "year 278"
@@ -62,7 +62,7 @@ test "what is being typed stays where it is while the ending is told" {
 
 test "on the terminal, the deed's slab is as wide in its rows of text as at its edges" {
   var film = Projector.new(sheet)
-  shown = onlooker.terminal_after(film.show(History.invent(0), [], :ending(1), sheet), 80, 24)
+  shown = onlooker.terminal_after(film.show(History.invent(0), [], :ending(:deed), sheet), 80, 24)
   widths = onlooker.cells(shown).map(row => row.count(cell => cell.style.reverse))
   expect widths.filter(width => width > 0) == [54, 54, 54, 54]
 }

@@ -3,8 +3,7 @@ import io
 import sockets
 import tasks
 import terminal
-import ./chronicle { Entry, Hint, Line }
-import ./finale
+import ./chronicle { EndingLine, Entry, Hint }
 import ./history { History }
 import ./job { Job }
 import ./layout { Sheet }
@@ -33,7 +32,7 @@ type Step =
   | play(season: Size)
   | pause(season: Size)
   | visit(season: Size)  // The viewer has moved here.
-  | recite(line: Size)   // This is a line of the ending.
+  | recite(EndingLine)
   | ask
   | leave(Choice)
 
@@ -43,13 +42,7 @@ type Medium = film(Projector) | scroll
 type Show { viewer: Viewer, job: Job, is_film: Bool }
 
 // One telling of a history. Once it is hurried, it doesn't wait again until the viewer moves.
-type Telling {
-  story: History,
-  entries: List<Entry>,
-  ending: List<Line>,
-  medium: Medium,
-  is_hurried: Bool,
-}
+type Telling { story: History, entries: List<Entry>, medium: Medium, is_hurried: Bool }
 
 pub fn run(first: History, must_scroll: Bool) {
   is_plain = terminal.palette(:output) == :plain
@@ -95,7 +88,6 @@ fn Show.tell(edit self, story: History, passed_over: [Warning]) -> Choice {
   var telling = Telling {
     story,
     entries: chronicle.entries(story),
-    ending: chronicle.ending(story),
     medium: if @is_film { :film(Projector.new(@sheet())) } else { :scroll },
     is_hurried: is_unwatched(),
   }
@@ -124,7 +116,7 @@ fn Show.tell(edit self, story: History, passed_over: [Warning]) -> Choice {
 fn is_unwatched() -> Bool { not Terminal.is_terminal(:output) }
 
 fn step_after(season: Size) -> Step {
-  if season < history.last_season { :play(season + 1) } else { :recite(0) }
+  if season < history.last_season { :play(season + 1) } else { :recite(chronicle.first_of_ending) }
 }
 
 // Returns the step that the command leads to from this season, where Enter leads to `onward`.
@@ -195,16 +187,18 @@ fn Show.pause(edit self, edit telling: Telling, season: Size) -> Step {
   telling.obey(command, season, step_after(season))
 }
 
-fn Show.recite(edit self, edit telling: Telling, line: Size) -> Step {
+fn Show.recite(edit self, edit telling: Telling, line: EndingLine) -> Step {
   deadline = Clock.monotonic() + time_to_read_line
-  is_last = line == telling.ending.size - 1
+  is_last = line.next() == :question
   if telling.medium is :scroll {
-    io.write_stdout(@sheet().print(telling.ending[line], telling.story.last_speech()))
+    io.write_stdout(
+      @sheet().print(chronicle.ending(telling.story, line), telling.story.last_speech())
+    )
   } else if not telling.is_hurried or is_last {
     @project(edit telling, :ending(line))
   }
 
-  onward: Step = if is_last { :ask } else { :recite(line + 1) }
+  onward: Step = if is_last { :ask } else { :recite(line.next()) }
   if telling.is_hurried { return onward }
   command = @hold(edit telling, :ending(line), deadline) else return onward
   telling.obey(command, history.last_season, onward)
@@ -228,7 +222,7 @@ fn Show.put_question(edit self, edit telling: Telling) -> Command? {
     return @viewer.ask()
   }
 
-  slide = Slide.ending(finale.question_line)
+  slide = Slide.ending(:question)
   @project(edit telling, slide)
   @hold(edit telling, slide, deadline: none)
 }

@@ -2,14 +2,14 @@
 import sim
 import extra/tui
 import server/scenarios { becomes_true, start_command }
-import ../chronicle
+import ../chronicle { EndingLine }
 import ../finale
 import ../history { History }
 import ../layout { Sheet }
 import ../main { with_tool }
 import ../onlooker
 import ./driver { expect_silence, frame_of, screen, type_line, watch_for }
-import ./wording { ending_of_seed_0, ending_shown, question, trails_of_seed_0 }
+import ./wording { ending_of_seed_0, ending_shown, question, trails_of_seed_0, whole_ending }
 
 test "the ending has the words that arrived and those that were sent, in their colors by then"
     with scenarios {
@@ -40,15 +40,15 @@ test "the ending gains a line every two and a half seconds, even as the window c
     type_line(process, "y 300")
     type_line(process, "")
     var columns: tui.Dimension = 80
-    for line in 0..8 {
-      expect ending_shown(process, columns) == ending_of_seed_0[..line + 1]
+    for at, line in whole_ending {
+      expect ending_shown(process, columns) == whole_ending[..at + 1]
       columns += 3
       process.resize(columns, 24)
       watch_for(1s)
       expect frame_of(process, columns).runs()[..22]
         == finale.draw(story, line, Sheet { columns, rows: 24, support: :ansi16 }).runs()
       watch_for(1350ms)
-      expect ending_shown(process, columns) == ending_of_seed_0[..line + 1]
+      expect ending_shown(process, columns) == whole_ending[..at + 1]
       watch_for(150ms)
     }
 
@@ -78,14 +78,14 @@ test "after a skip the whole ending is on the screen, and it follows the window"
       == "THE THREE HUNDRED YEAR WARNING  an invented history, seed 0"
     expect onlooker.read_large_words(onlooker.cells(frame)[4..7], 1).map(word => word.text)
       == ["MOANED", "THE", "BOUGHT"]
-    expect ending_shown(process) == ending_of_seed_0
+    expect ending_shown(process) == whole_ending
     expect_silence(process, 10s)
 
     process.resize(30, 24)
     watch_for(1s)
     narrow = screen(process, 30).lines().map(row => Text(row.trim()))
     expect narrow[0] == "an invented history, seed 0" and narrow.has("MOANED THE BOUGHT")
-    expect ending_shown(process, 30) == ending_of_seed_0[..4] + ending_of_seed_0[6..]
+    expect ending_shown(process, 30) == [:arrival, :deed, :sequel, :disaster, :closing, :question]
     expect_silence(process, 10s)
     process.signal(:kill)
   })
@@ -103,17 +103,19 @@ test "a short screen loses the trails and the deed's edges, and then the last li
       "THE THREE HUNDRED YEAR WARNING an invented history, seed 0",
       "/\\".repeat(40),
       "MOANED THE BOUGHT",
-      ending_of_seed_0[0],
+      ending_of_seed_0(:arrival),
     ]
 
-    expect rows[4..6].join(" ") == ending_of_seed_0[1]
-    expect rows[6..] == ending_of_seed_0[2..4] + ending_of_seed_0[6..]
+    expect rows[4..6].join(" ") == ending_of_seed_0(:deed)
+    expect rows[6..] == [EndingLine.sequel, :disaster, :closing, :question].map(
+      line => Text(ending_of_seed_0(line))
+    )
 
     process.resize(30, 10)
     watch_for(1s)
     fewer = screen(process, 30, 10).trim_end().lines().map(row => onlooker.prose(row))
     expect fewer.size == 8 and fewer[..2] == ["an invented history, seed 0", "MOANED THE BOUGHT"]
-    expect fewer[2..5].join(" ") == ending_of_seed_0[0] and fewer[5..].join(" ") == question
+    expect fewer[2..5].join(" ") == ending_of_seed_0(:arrival) and fewer[5..].join(" ") == question
     process.signal(:kill)
   })
 }
@@ -124,8 +126,8 @@ test "seed 2601, with its long trail, also fits in 80 by 24" with scenarios {
     type_line(process, "s")
     shown = onlooker.prose(screen(process))
     expect shown.starts_with("THE THREE HUNDRED YEAR WARNING") and shown.ends_with(question)
-    for line in chronicle.ending(History.invent(2601)) {
-      expect shown.contains(chronicle.text_of(line))
+    for line in EndingLine.all {
+      expect shown.contains(chronicle.text_of(chronicle.ending(History.invent(2601), line)))
     }
 
     process.signal(:kill)

@@ -9,7 +9,7 @@ import ./driver {
   Place, clear_and_fg, early_places, expect_silence, expect_stop, frame_after_fg, frame_of, go_to,
   ls_and_fg, screen, type_line, watch_for,
 }
-import ./wording { ending_of_seed_0, ending_shown }
+import ./wording { ending_shown, whole_ending }
 
 test "the picture comes back whole after Ctrl-Z and fg" with scenarios {
   with_tool(() => {
@@ -55,7 +55,7 @@ test "after Ctrl-Z, ls and fg, the ending is back, and the question still waits"
   with_tool(() => {
     process = start_command("0", has_terminal: true)
     type_line(process, "s")
-    expect ending_shown(process) == ending_of_seed_0
+    expect ending_shown(process) == whole_ending
     asking = frame_of(process)
     expect frame_after_fg(process, ls_and_fg, away: 5s).runs() == asking.runs()
     expect_stop(process, "b", 281)
