@@ -42,7 +42,7 @@ pub fn gold(text: Str) -> Span { Span { text, ink: :gold } }
 
 pub fn text_of(line: [Span]) -> Text { line.map(span => span.text).join("") }
 
-fn named(vowel: Vowel) -> Span { Span { text: vowel.label, ink: :vowel(vowel) } }
+fn named(vowel: Vowel) -> Span { Span { text: vowel.letters, ink: :vowel(vowel) } }
 
 // The span is the word as it is heard now, in its vowel's ink.
 spec fn says(span: Span, word: Word, now: Speech) -> Bool {
@@ -65,9 +65,9 @@ pub fn warning_line(warning: Warning, now: Speech) -> Line {
   [spoken(warning.verb, now), plain(" THE "), spoken(warning.noun, now)]
 }
 
-pub fn label(story: History) -> Text { "an invented history, seed {story.seed}" }
+pub fn invented_label(story: History) -> Text { "an invented history, seed {story.seed}" }
 
-pub fn heading(story: History) -> Line { [gold(title), faint("  {label(story)}")] }
+pub fn heading(story: History) -> Line { [gold(title), faint("  {invented_label(story)}")] }
 
 // This is as wide in every year, so that what follows it stays in its column.
 pub fn padded_year(season: Size) -> Text { "Year {"{history.year_of(season)}".pad_start(3)}" }
@@ -136,7 +136,7 @@ pub fn ending(story: History, line: EndingLine) -> Line {
     :noun_trail => trail(story, warning.noun)
     :closing => [faint("{name_from(ancestors, story)} had said ")]
       + warning_line(warning, Speech.first())
-      + [faint(". This was {label(story)}.")]
+      + [faint(". This was {invented_label(story)}.")]
     :question => [faint(question)]
   }
 }
@@ -268,7 +268,7 @@ fn seasons_in_trail(spellings: [Text]) -> List<Size> {
 }
 
 fn old_home(home: Vowel, visitor: Vowel) -> Text {
-  if home == visitor { "its own old home" } else { "{home.label}'s old home" }
+  if home == visitor { "its own old home" } else { "{home.letters}'s old home" }
 }
 
 // The season only varies the wording.

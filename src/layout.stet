@@ -28,7 +28,7 @@ pub fn put_centered(edit frame: tui.Frame, row: Int, runs: [tui.Run]) {
 
 // On a narrow screen the title gives way, and then the seed, since a part of it is another seed.
 pub fn heading(story: History, sheet: Sheet) -> Line {
-  (full, label) = (chronicle.heading(story), chronicle.label(story))
+  (full, label) = (chronicle.heading(story), chronicle.invented_label(story))
   if chronicle.text_of(full).size <= sheet.columns { return full }
   [faint(if label.size <= sheet.columns { label } else { "invented" })]
 }

@@ -11,8 +11,8 @@ import ./vowels { Point, Vowel }
 type Tile =
   | face(Part)
   | ground(home: Vowel)
-  | border
-  | trail(Vowel)
+  | seam                          // It marks the border between two homes.
+  | track(Vowel)                  // The vowel has lately passed here.
   | spark(Vowel)                  // One of the tiles that flicker between two vowels.
   | cluster(Vowel, rim: Percent)  // `rim` goes from 0 in the middle to 100 at the edge.
 
@@ -26,7 +26,7 @@ data Spot { point: Point, tile: Tile, grain: Noise }
 pub type Mosaic { columns: Size, rows: Size, support: ColorSupport, spots: List<Spot> }
 
 const cluster_radius = 29
-const trail_radius = 13
+const track_radius = 13
 
 pub fn Mosaic.new(columns: Size, rows: Size, support: ColorSupport) -> Mosaic {
   tile_rows = if palette.has_rich_color(support) { rows * 2 } else { rows }
@@ -53,7 +53,7 @@ fn middle_of(column: Int, row: Int, columns: Int, rows: Int) -> Point {
 fn fixed_tile(point: Point, right: Point, below: Point) -> Tile {
   // Inside the mouth, a tile is a seam exactly if either of those neighbors is in another home.
   spec is_at_border = [right, below].any(next => vowels.home_at(next) != vowels.home_at(point))
-  claim (result is :border) == (profile.part_at(point) == :hollow and is_at_border)
+  claim (result is :seam) == (profile.part_at(point) == :hollow and is_at_border)
   claim if result is :ground(home) { home == vowels.home_at(point) }
 
   part = profile.part_at(point)
@@ -62,7 +62,7 @@ fn fixed_tile(point: Point, right: Point, below: Point) -> Tile {
   if vowels.home_at(right) == home and vowels.home_at(below) == home {
     :ground(home)
   } else {
-    :border
+    :seam
   }
 }
 
@@ -73,7 +73,7 @@ fn noise(a: Int, b: Int) -> Noise {
 }
 
 // All that moves, in one season.
-data Cluster { vowel: Vowel, place: Point, radius: Int, label: Text }
+data Cluster { vowel: Vowel, place: Point, radius: Int, name: Text }
 
 data Scene {
   season: Size,
@@ -120,7 +120,7 @@ fn cluster_of(vowel: Vowel, now: Speech) -> Cluster {
     vowel,
     place: now.place(vowel),
     radius: cluster_radius + 6 * swallowed.size,
-    label: vowel.label + swallowed.map(other => "+{other.label}").join(""),
+    name: vowel.letters + swallowed.map(other => "+{other.letters}").join(""),
   }
 }
 
@@ -151,8 +151,8 @@ fn Scene.tile(self, spot: Spot) -> Tile {
   }
 
   for (vowel, place) in @footprints {
-    if vowels.squared_distance(spot.point, place) < trail_radius * trail_radius {
-      return :trail(vowel)
+    if vowels.squared_distance(spot.point, place) < track_radius * track_radius {
+      return :track(vowel)
     }
   }
 
@@ -182,7 +182,7 @@ fn Scene.stone(self, spot: Spot, support: ColorSupport) -> Rgb {
 
   // The flickering tiles and the seams stand out from the ground.
   claim if @tile(spot) is :ground(_) { palette.brightness(result) <= 65 }
-  claim if @tile(spot) is :border { palette.brightness(result) >= 66 }
+  claim if @tile(spot) is :seam { palette.brightness(result) >= 66 }
   claim if @tile(spot) is :spark(_) { palette.brightness(result) >= 85 }
 
   white = rgb(0xffffff)
@@ -193,10 +193,10 @@ fn Scene.stone(self, spot: Spot, support: ColorSupport) -> Rgb {
       material(part).0.mix(dark, 16 + shade)
     :face(part) => material(part).0.mix(dark, shade)
     :ground(home) => dark.mix(palette.of(home), 10 + shade / 2)
-    :border if support is :ansi256 => palette.dull_gold
-    :border => dark.mix(palette.gold, 26 + shade)
-    :trail(vowel) if support is :ansi256 => palette.dull(vowel)
-    :trail(vowel) => dark.mix(palette.of(vowel), 30 + shade)
+    :seam if support is :ansi256 => palette.dull_gold
+    :seam => dark.mix(palette.gold, 26 + shade)
+    :track(vowel) if support is :ansi256 => palette.dull(vowel)
+    :track(vowel) => dark.mix(palette.of(vowel), 30 + shade)
     :spark(vowel) => match noise(@season, spot.grain) % 4 {
       0 => palette.of(vowel).mix(white, 75)
       _ if support is :ansi256 => palette.dull(vowel)
@@ -214,8 +214,8 @@ fn Scene.character(self, spot: Spot, support: ColorSupport) -> (Str, tui.Style) 
   match @tile(spot) {
     :face(part) => (material(part).1, tui.Style { color: material(part).2, dim: true })
     :ground(_) => (" ", tui.Style {})
-    :border => (".", tui.Style { dim: true })
-    :trail(vowel) => (",", tui.Style { color: palette.color_of(vowel, support) })
+    :seam => (".", tui.Style { dim: true })
+    :track(vowel) => (",", tui.Style { color: palette.color_of(vowel, support) })
     :spark(vowel) => (
       ["*", "*", "x"][noise(@season, spot.grain) % 3],  // A + could pass for part of a name.
       tui.Style { color: palette.color_of(vowel, support) },
@@ -261,7 +261,7 @@ fn Mosaic.add_labels(self, edit frame: tui.Frame, scene: Scene) {
     }
 
     name = Name {
-      text: home.label.lower_ascii(),
+      text: home.letters.lower_ascii(),
       at: home.hearth,
       style: if is_rich { style } else { tui.Style { dim: true } },
     }
@@ -288,7 +288,7 @@ fn Mosaic.cluster_labels(self, clusters: [Cluster]) -> List<Label> {
   // With a row for each cluster, every name that isn't wider than the picture is written.
   claim if clusters.size <= @rows {
     every cluster in clusters {
-      if 0 < cluster.label.size <= @columns { result.any(label => label.text == cluster.label) }
+      if 0 < cluster.name.size <= @columns { result.any(label => label.text == cluster.name) }
     }
   }
 
@@ -317,9 +317,9 @@ fn Mosaic.cluster_labels(self, clusters: [Cluster]) -> List<Label> {
   for done, name in crowded_out {
     invariant labels.size + crowded_out.size - done <= clusters.size
     invariant every cluster in clusters {
-      if clusters.size <= @rows and 0 < cluster.label.size <= @columns {
-        labels.any(label => label.text == cluster.label)
-          or crowded_out[done..].any(rest => rest.text == cluster.label)
+      if clusters.size <= @rows and 0 < cluster.name.size <= @columns {
+        labels.any(label => label.text == cluster.name)
+          or crowded_out[done..].any(rest => rest.text == cluster.name)
       }
     }
 
@@ -337,7 +337,7 @@ fn Mosaic.name_of(self, cluster: Cluster) -> Name {
     tui.Style { color, reverse: true, bold: true }
   }
 
-  Name { text: cluster.label, at: cluster.place, style }
+  Name { text: cluster.name, at: cluster.place, style }
 }
 
 // All of a label has to be in the picture, since part of a name could be taken for another.

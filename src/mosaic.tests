@@ -72,7 +72,7 @@ fn is_within(a: Point, b: Point, reach: Int) -> Bool { onlooker.squared_gap(a, b
 // The vowel's own name comes first, and then those of the vowels that it has swallowed.
 fn names_of(vowel: Vowel, now: Speech) -> List<Text> {
   others = Vowel.all.filter(other => other != vowel and now.voice(other) == vowel)
-  [Text(vowel.label)] + others.map(other => Text(other.label))
+  [Text(vowel.letters)] + others.map(other => Text(other.letters))
 }
 
 fn radius_of(vowel: Vowel, now: Speech) -> Int { 23 + 6 * names_of(vowel, now).size }
@@ -106,9 +106,9 @@ test "each cluster is drawn around the place where its vowel is, in its color, a
   }
 }
 
-test "flicker is in the colors of the crowded vowels, and a trail in that of the one that passed" {
+test "flicker is in the colors of the crowded vowels, and a track in that of the one that passed" {
   (story, mosaic) = (History.invent(u64(each(0..3))), Mosaic.new(80, 16, :ansi16))
-  var trails = 0
+  var tracks = 0
   for season in seasons_to_look_at(story) {
     now = story.seasons[season].speech
     for row, line in onlooker.cells(mosaic.draw(story, season)) {
@@ -121,7 +121,7 @@ test "flicker is in the colors of the crowded vowels, and a trail in that of the
         if cell.glyph == ',' {
           recent = story.seasons[max(season - 24, 0)..season]
           expect recent.any(past => is_within(point, past.speech.place(vowel), 13))
-          trails += 1
+          tracks += 1
         } else {
           expect Vowel.all.any(other => pace.nearly_collide(now, vowel, other))
           expect is_within(point, now.place(vowel), 90)
@@ -130,7 +130,7 @@ test "flicker is in the colors of the crowded vowels, and a trail in that of the
     }
   }
 
-  expect trails > 0
+  expect tracks > 0
 }
 
 // Returns the columns of the cells that are printed on the vowel's color, which spell its name.
@@ -173,7 +173,7 @@ test "each cluster's name goes with it" {
 // Returns the picture with no face, whose teeth and nostril are letters too.
 fn faceless(columns: Size, rows: Size) -> Mosaic {
   var mosaic = Mosaic.new(columns, rows, :ansi16)
-  for edit spot in mosaic.spots { spot.tile = :border }
+  for edit spot in mosaic.spots { spot.tile = :seam }
   mosaic
 }
 
@@ -183,7 +183,7 @@ fn expect_names(mosaic: Mosaic, story: History, season: Size) {
   now = story.seasons[season].speech
   seen = onlooker.names_in(mosaic.draw(story, season), with_homes: true)
   names = now.survivors().map(vowel => names_of(vowel, now).join("+"))
-  homes = Vowel.all.map(home => home.label.lower_ascii())
+  homes = Vowel.all.map(home => home.letters.lower_ascii())
   for name in seen { expect names.has(name.text) or homes.has(name.text) }
 
   if mosaic.columns >= 30 and mosaic.rows >= 7 {
@@ -474,8 +474,8 @@ test "as the terminal shows them, seams are gold, and a vowel's tiles are like i
     shown = as_shown(color, support)
     match tile {
       :ground(_) => expect lightest(shown) <= 65
-      :border => expect lightest(shown) > 65 and hue_gap(shown, palette.gold) <= 30
-      :cluster(vowel, _) | :spark(vowel) | :trail(vowel) =>
+      :seam => expect lightest(shown) > 65 and hue_gap(shown, palette.gold) <= 30
+      :cluster(vowel, _) | :spark(vowel) | :track(vowel) =>
         expect lightest(shown) > 65 and vowel_like(shown, support) == vowel
       :face(_) => panic("only the hollow's tiles were read")
     }

@@ -66,7 +66,7 @@ pub fn warning_to_see(warning: Warning, now: Speech, support: ColorSupport) -> L
 // Every vowel's name and every spelling of the warning's words has to be in its vowel's color.
 pub fn expect_colors(words: [Seen], warning: Warning, now: Speech, support: ColorSupport) {
   for seen in words {
-    var owners = Vowel.all.filter(vowel => vowel.label == seen.text)
+    var owners = Vowel.all.filter(vowel => vowel.letters == seen.text)
     for word in [warning.verb, warning.noun] {
       if word.readings.any(reading => reading.spelling == seen.text) { owners.push(word.vowel) }
     }

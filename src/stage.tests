@@ -59,7 +59,8 @@ test "each word on the screen is spelled for its home, in the color of its clust
 
     // Its cluster's name is printed on that color.
     expect rows[1..16].any(row => row.any(run => {
-      run.style.background == shown[index].style.color and run.text.split('+').has(word.vowel.label)
+      run.style.background == shown[index].style.color
+        and run.text.split('+').has(word.vowel.letters)
     }))
   }
 }
@@ -197,7 +198,7 @@ test "on any screen of 30 by 24 or larger, every cluster is named, with or witho
         names = onlooker.names_in(frame).map(name => name.text)
         expect names.size == moment.speech.survivors().size
         expect names.join("+").split('+').map(name => Text(name)).sorted()
-          == Vowel.all.map(vowel => Text(vowel.label)).sorted()
+          == Vowel.all.map(vowel => Text(vowel.letters)).sorted()
       }
     }
   }

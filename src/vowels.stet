@@ -9,13 +9,13 @@ pub type Down = Int where 0 <= it <= height
 pub data Point { x: Across, y: Down }
 
 // Each vowel is named for how it first sounded. `hearth` is the middle of its old home.
-pub table Vowel | label: Str | hearth: Point {
-  ee            | "EE"       | Point { x: 232, y: 128 }
-  ay            | "AY"       | Point { x: 236, y: 226 }
-  eye           | "EYE"      | Point { x: 324, y: 280 }
-  aw            | "AW"       | Point { x: 436, y: 284 }
-  oh            | "OH"       | Point { x: 470, y: 192 }
-  oo            | "OO"       | Point { x: 398, y: 112 }
+pub table Vowel | letters: Str | hearth: Point {
+  ee            | "EE"         | Point { x: 232, y: 128 }
+  ay            | "AY"         | Point { x: 236, y: 226 }
+  eye           | "EYE"        | Point { x: 324, y: 280 }
+  aw            | "AW"         | Point { x: 436, y: 284 }
+  oh            | "OH"         | Point { x: 470, y: 192 }
+  oo            | "OO"         | Point { x: 398, y: 112 }
 }
 
 pub fn squared_distance(a: Point, b: Point) -> Int {
