@@ -4,6 +4,7 @@ import ./chronicle { EndingLine, Line, Span, first_of_ending }
 import ./history { History }
 import ./layout { Sheet }
 import ./mosaic { Mosaic }
+import ./ornaments
 import ./palette
 
 // One is to type on, and the other is for Enter to move to, so that it doesn't scroll the screen.
@@ -95,7 +96,7 @@ fn tiles(story: History, sheet: Sheet, rows: Size) -> (List<Row>, List<Row>) {
 }
 
 fn frieze(sheet: Sheet, rows: Size) -> List<Row> {
-  mosaic.frieze(sheet.columns, rows, sheet.support)
+  ornaments.frieze(sheet.columns, rows, sheet.support)
 }
 
 // Returns the text in dark letters on a slab of gold.
@@ -109,7 +110,7 @@ fn plaque(text: [Row], has_edges: Bool, sheet: Sheet) -> List<Row> {
     [tui.Run { text: centered, style: palette.engraved(sheet.support) }]
   })
 
-  edge = mosaic.gilding(width, sheet.support)
+  edge = ornaments.gilding(width, sheet.support)
   if has_edges { [edge] + face + [edge] } else { face }
 }
 

@@ -6,6 +6,7 @@ import ./pace
 import ./palette { Percent, Rgb, dark, rgb }
 import ./profile { Part }
 import ./speech { Speech }
+import ./tiles { Noise, noise }
 import ./vowels { Point, Vowel }
 
 type Tile =
@@ -15,8 +16,6 @@ type Tile =
   | track(Vowel)                  // The vowel has lately passed here.
   | spark(Vowel)                  // One of the tiles that flicker between two vowels.
   | cluster(Vowel, rim: Percent)  // `rim` goes from 0 in the middle to 100 at the edge.
-
-type Noise = Int where 0 <= it < 1000
 
 // `grain` is a fixed random number, which makes each tile a slightly different shade.
 data Spot { point: Point, tile: Tile, grain: Noise }
@@ -64,12 +63,6 @@ fn fixed_tile(point: Point, right: Point, below: Point) -> Tile {
   } else {
     :seam
   }
-}
-
-// Returns a number that looks random, but depends only on the two that are given.
-fn noise(a: Int, b: Int) -> Noise {
-  mixed = (u64.wrap(a) *% 0x9e3779b97f4a7c15) ^ (u64.wrap(b) *% 0xc2b2ae3d27d4eb4f)
-  Int((((mixed ^ (mixed >> 29)) *% 0xbf58476d1ce4e5b9) >> 32) % 1000)
 }
 
 // All that moves, in one season.
@@ -161,7 +154,7 @@ fn Scene.tile(self, spot: Spot) -> Tile {
 
 // Each part has a stone, and a character and a color for a terminal that can't show the stone.
 table material(part: Part) -> (Rgb, Str, tui.Color) {
-  :sky     => (rgb(0x0e2078), " ", :usual)
+  :sky     => (palette.sky, " ", :usual)
   :skin    => (rgb(0xe6ac70), ":", :usual)
   :nostril => (rgb(0x6a2414), "o", :usual)
   :lip     => (rgb(0xd4242c), "%", :red)
@@ -188,7 +181,7 @@ fn Scene.stone(self, spot: Spot, support: ColorSupport) -> Rgb {
   white = rgb(0xffffff)
   shade = spot.grain % 20
   match @tile(spot) {
-    :face(:sky) if spot.grain < 22 => palette.gold  // A star.
+    :face(:sky) if tiles.is_star(spot.grain) => palette.gold
     :face(part) if part is :skin | :sky and is_in_dark_course(spot.point) =>
       material(part).0.mix(dark, 16 + shade)
     :face(part) => material(part).0.mix(dark, shade)
@@ -232,7 +225,8 @@ pub fn Mosaic.draw(self, story: History, season: Size) -> tui.Frame {
       if palette.has_rich_color(@support) {
         upper = scene.stone(@spots[2 * row * @columns + column], @support)
         lower = scene.stone(@spots[(2 * row + 1) * @columns + column], @support)
-        frame.put(column, row, "▀", tui.Style { color: upper.color(), background: lower.color() })
+        both = tiles.two_tiles(upper, lower)
+        frame.put(column, row, both.text, both.style)
       } else {
         (character, style) = scene.character(@spots[row * @columns + column], @support)
         frame.put(column, row, character, style)
@@ -403,40 +397,4 @@ fn Mosaic.middle_of_label(self, label: Label) -> Point {
     x: (2 * label.column + label.text.size) * vowels.width / (2 * @columns),
     y: (2 * label.row + 1) * vowels.height / (2 * @rows),
   }
-}
-
-// Returns the rows of a band of the same night sky that is behind the face.
-pub fn frieze(columns: Size, rows: Size, support: ColorSupport) -> List<List<tui.Run>> {
-  List.filled_by(rows, row => List.filled_by(columns, column => {
-    if palette.has_rich_color(support) {
-      two_tiles(frieze_stone(column, 2 * row, rows), frieze_stone(column, 2 * row + 1, rows))
-    } else {
-      tui.Run { text: ["/", "\\"][(column + row) % 2], style: tui.Style { dim: true } }
-    }
-  }))
-}
-
-// Its courses are chevrons, which meet at the middle row of tiles.
-fn frieze_stone(column: Int, row: Int, middle: Int) -> Rgb {
-  grain = noise(column, row + 1)
-  if grain < 22 { return palette.gold }
-  is_dark = (column + (2 * (row - middle) + 1).abs() / 2) / 3 % 2 == 0
-  material(:sky).0.mix(dark, grain % 20 + if is_dark { 32 } else { 0 })
-}
-
-// Returns a row of gold tiles.
-pub fn gilding(columns: Size, support: ColorSupport) -> List<tui.Run> {
-  if not palette.has_rich_color(support) {
-    return [tui.Run { text: "-".repeat(columns), style: palette.engraved(support) }]
-  }
-
-  List.filled_by(columns, column => two_tiles(gold_leaf(column, 0), gold_leaf(column, 1)))
-}
-
-fn gold_leaf(column: Int, row: Int) -> Rgb {
-  palette.gold.mix(dark, noise(column, row) % 20 + (column + row) % 2 * 20)
-}
-
-fn two_tiles(upper: Rgb, lower: Rgb) -> tui.Run {
-  tui.Run { text: "▀", style: tui.Style { color: upper.color(), background: lower.color() } }
 }

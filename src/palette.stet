@@ -1,4 +1,4 @@
-// The colors: six bright glasses for the vowels, and the gold, ivory and dark that go with them.
+// The colors: six bright glasses for the vowels, and gold, ivory, sky and dark for the rest.
 import colors { ColorSupport }
 import extra/tui
 import ./chronicle { Ink, Span }
@@ -30,6 +30,7 @@ pub fn Rgb.color(self) -> tui.Color { :rgb(@red, @green, @blue) }
 
 pub const gold = rgb(0xd9b25f)
 pub const ivory = rgb(0xf2e8d0)
+pub const sky = rgb(0x0e2078)
 pub const dark = rgb(0x0e0a14)  // This is the inside of the mouth, and every shadow.
 
 // The second color is for a terminal with only 16, where the nearest might be another vowel's.
