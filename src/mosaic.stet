@@ -1,11 +1,12 @@
 // The mouth laid in tiles, with the vowels on top.
 import colors { ColorSupport }
 import extra/tui
+import ./cluster { Cluster }
 import ./history { History }
+import ./names
 import ./pace
 import ./palette { Percent, Rgb, dark, rgb }
 import ./profile { Part }
-import ./speech { Speech }
 import ./tiles { Noise, noise }
 import ./vowels { Point, Vowel }
 
@@ -24,7 +25,6 @@ data Spot { point: Point, tile: Tile, grain: Noise }
 // the other. Otherwise it is one.
 pub type Mosaic { columns: Size, rows: Size, support: ColorSupport, spots: List<Spot> }
 
-const cluster_radius = 29
 const track_radius = 13
 
 pub fn Mosaic.new(columns: Size, rows: Size, support: ColorSupport) -> Mosaic {
@@ -66,8 +66,6 @@ fn fixed_tile(point: Point, right: Point, below: Point) -> Tile {
 }
 
 // All that moves, in one season.
-data Cluster { vowel: Vowel, place: Point, radius: Int, name: Text }
-
 data Scene {
   season: Size,
   clusters: List<Cluster>,
@@ -89,7 +87,7 @@ fn Scene.new(story: History, season: Size) -> Scene {
   }
 
   now = story.seasons[season].speech
-  clusters = now.survivors().map(vowel => cluster_of(vowel, now))
+  clusters = now.survivors().map(vowel => Cluster.new(vowel, now))
   var quarrels = List<(Cluster, Cluster)>(), footprints = List<(Vowel, Point)>()
   for at, cluster in clusters {
     for other in clusters[..at] {
@@ -102,23 +100,6 @@ fn Scene.new(story: History, season: Size) -> Scene {
   }
 
   Scene { season, clusters, quarrels, footprints }
-}
-
-// A cluster grows with each vowel that it swallows, and carries their names.
-fn cluster_of(vowel: Vowel, now: Speech) -> Cluster {
-  claim result.vowel == vowel and result.place == now.place(vowel)
-
-  swallowed = Vowel.all.filter(other => other != vowel and now.are_merged(vowel, other))
-  Cluster {
-    vowel,
-    place: now.place(vowel),
-    radius: cluster_radius + 6 * swallowed.size,
-    name: vowel.letters + swallowed.map(other => "+{other.letters}").join(""),
-  }
-}
-
-spec fn Cluster.reaches(self, point: Point) -> Bool {
-  vowels.squared_distance(point, @place) <= @radius * @radius
 }
 
 fn Scene.tile(self, spot: Spot) -> Tile {
@@ -234,167 +215,6 @@ pub fn Mosaic.draw(self, story: History, season: Size) -> tui.Frame {
     }
   }
 
-  @add_labels(edit frame, scene)
+  names.write(edit frame, scene.clusters, @support)
   frame
-}
-
-// Names each cluster, and then each old home whose hearth isn't hidden by one.
-fn Mosaic.add_labels(self, edit frame: tui.Frame, scene: Scene) {
-  is_rich = palette.has_rich_color(@support)
-  var labels = @cluster_labels(scene.clusters)
-  for home in Vowel.all {
-    if scene.clusters.any(
-      cluster => vowels.distance(cluster.place, home.hearth) < cluster.radius + 16
-    ) {
-      continue
-    }
-
-    style = tui.Style {
-      color: dark.mix(palette.of(home), 60).color(),
-      background: dark.mix(palette.of(home), 12).color(),
-    }
-
-    name = Name {
-      text: home.letters.lower_ascii(),
-      at: home.hearth,
-      style: if is_rich { style } else { tui.Style { dim: true } },
-    }
-
-    if @usual_label(name, labels) is some(label) { labels.push(label) }
-  }
-
-  for label in labels { frame.put(label.column, label.row, label.text, label.style) }
-}
-
-// A name belongs at a place in the mouth, and a label is where it is written in the picture.
-data Name { text: Text, at: Point, style: tui.Style }
-data Label { column: Int, row: Int, text: Text, style: tui.Style }
-
-// Two labels with no gap between them would be read as one.
-fn Label.touches(self, other: Label) -> Bool {
-  @row == other.row
-    and @column <= other.column + other.text.size
-    and other.column <= @column + @text.size
-}
-
-// Names that are crowded out are placed last, so that they don't crowd out any others.
-fn Mosaic.cluster_labels(self, clusters: [Cluster]) -> List<Label> {
-  // With a row for each cluster, every name that isn't wider than the picture is written.
-  claim if clusters.size <= @rows {
-    every cluster in clusters {
-      if 0 < cluster.name.size <= @columns { result.any(label => label.text == cluster.name) }
-    }
-  }
-
-  // Each label is wholly in the picture, and touches no other.
-  claim every at, label in result {
-    0 <= label.row < @rows
-      and 0 <= label.column
-      and label.column + label.text.size <= @columns
-      and every other in result[..at] {
-        other.row != label.row
-          or other.column + other.text.size < label.column
-          or label.column + label.text.size < other.column
-      }
-  }
-
-  var labels = List<Label>(), crowded_out = List<Name>()
-  for cluster in clusters {
-    name = @name_of(cluster)
-    if @usual_label(name, labels) is some(label) {
-      labels.push(label)
-    } else {
-      crowded_out.push(name)
-    }
-  }
-
-  for done, name in crowded_out {
-    invariant labels.size + crowded_out.size - done <= clusters.size
-    invariant every cluster in clusters {
-      if clusters.size <= @rows and 0 < cluster.name.size <= @columns {
-        labels.any(label => label.text == cluster.name)
-          or crowded_out[done..].any(rest => rest.text == cluster.name)
-      }
-    }
-
-    if @nearest_label(name, labels) is some(label) { labels.push(label) }
-  }
-
-  labels
-}
-
-fn Mosaic.name_of(self, cluster: Cluster) -> Name {
-  color = palette.color_of(cluster.vowel, @support)
-  style = if palette.has_rich_color(@support) {
-    tui.Style { color: dark.color(), background: color, bold: true }
-  } else {
-    tui.Style { color, reverse: true, bold: true }
-  }
-
-  Name { text: cluster.name, at: cluster.place, style }
-}
-
-// All of a label has to be in the picture, since part of a name could be taken for another.
-fn Mosaic.has_room_for(self, label: Label, others: [Label]) -> Bool {
-  0 <= label.column <= @columns - label.text.size
-    and 0 <= label.row < @rows
-    and not others.any(other => label.touches(other))
-}
-
-// A label that would touch another steps a row up or down, whichever is nearer.
-fn Mosaic.usual_label(self, name: Name, others: [Label]) -> Label? {
-  claim if result is some(label) { label.text == name.text and @has_room_for(label, others) }
-
-  Name { text, at, style } = name
-  column = (2 * at.x * @columns / vowels.width - text.size + 1) / 2
-  own_row = at.y * @rows / vowels.height
-  nearer = if at.y * @rows % vowels.height < vowels.height / 2 { -1 } else { 1 }
-  for row in [own_row, own_row + nearer, own_row - nearer] {
-    label = Label { column, row, text, style }
-    if @has_room_for(label, others) { return label }
-  }
-
-  none
-}
-
-// Returns none if there is no room anywhere in the picture.
-fn Mosaic.nearest_label(self, name: Name, others: [Label]) -> Label? {
-  claim if result is some(label) { label.text == name.text and @has_room_for(label, others) }
-  claim if others.size < @rows and 0 < name.text.size <= @columns { result is not none } by {
-    some_row_is_empty(others, @rows)
-  }
-
-  var free = List<Label>()
-  for row in 0..@rows {
-    invariant every label in free { label.text == name.text and @has_room_for(label, others) }
-    invariant if free.is_empty() and 0 < name.text.size <= @columns {
-      every above in 0..row { others.any(other => other.row == above) }
-    }
-
-    for column in 0..@columns {
-      invariant if free.is_empty() and name.text.size <= @columns and column > 0 {
-        others.any(other => other.row == row)
-      }
-
-      label = Label { column, row, text: name.text, style: name.style }
-      if @has_room_for(label, others) { free.push(label) }
-    }
-  }
-
-  free.min_by(label => vowels.squared_distance(name.at, @middle_of_label(label)))
-}
-
-proof fn some_row_is_empty(labels: [Label], rows: Size) {
-  claim if every row in 0..rows { labels.any(label => label.row == row) } {
-    labels.size >= rows
-  } by {
-    pigeonhole(range_list(0, rows), row => row, labels.map(label => label.row))
-  }
-}
-
-fn Mosaic.middle_of_label(self, label: Label) -> Point {
-  Point {
-    x: (2 * label.column + label.text.size) * vowels.width / (2 * @columns),
-    y: (2 * label.row + 1) * vowels.height / (2 * @rows),
-  }
 }

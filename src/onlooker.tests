@@ -104,6 +104,21 @@ pub fn read_words(row: [Cell]) -> List<Seen> {
   words
 }
 
+// The vowel's own name comes first, and then those of the vowels that it has swallowed.
+pub fn names_of(vowel: Vowel, now: Speech) -> List<Text> {
+  others = Vowel.all.filter(other => other != vowel and now.voice(other) == vowel)
+  [Text(vowel.letters)] + others.map(other => Text(other.letters))
+}
+
+// Returns the columns of the cells that are printed on the vowel's color, which spell its name.
+pub fn name_columns(line: [Cell], vowel: Vowel, support: ColorSupport) -> List<Int> {
+  color = palette.color_of(vowel, support)
+  List.filled_by(line.size, column => column).filter(column => {
+    Cell { glyph, style } = line[column]
+    glyph != '▀' and color == if style.reverse { style.color } else { style.background }
+  })
+}
+
 pub data NameSeen { text: Text, row: Int }
 
 // Returns the clusters' names, which are the only text in a mouth that is on a ground of its own.
