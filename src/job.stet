@@ -4,17 +4,15 @@ import tasks
 // Killing a stopped job continues it too. This is time for that signal to cancel the show.
 const time_to_be_killed = 50ms
 
-// `level` is where the signals arrive, or none if they aren't being caught.
+// `level` is where the signals arrive, or none if they couldn't be caught.
 pub type Job { level: Int? }
-
-pub fn Job.unwatched() -> Job { Job { level: none } }
 
 // Watches until the program ends. `sockets.receive_signals` would do this too, but it can catch any
 // signal, so the program would need more access.
-pub fn Job.watched() -> Job {
+pub fn Job.new() -> Job {
   // Nothing else needs the signal kept from it. `ms` is the time to clean up before a signal ends
   // the program, which this one never does.
-  :held(level, _) = Signals.catch([:cont], mutes: false, ms: 0) else return Job.unwatched()
+  :held(level, _) = Signals.catch([:cont], mutes: false, ms: 0) else return Job { level: none }
   Job { level }
 }
 

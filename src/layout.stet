@@ -1,5 +1,6 @@
 // What all the screens share: the sheet that they are printed on, and how text is fitted to it.
 import colors { ColorSupport }
+import terminal
 import extra/tui
 import ./chronicle { Line, Span, faint }
 import ./history { History }
@@ -8,8 +9,19 @@ import ./palette
 import ./speech { Speech }
 import ./warnings { Warning }
 
+pub const usual_columns = 80
+const usual_rows = 24
+
 // What the output is printed on.
 pub data Sheet { columns: Size, rows: Size, support: ColorSupport }
+
+// The window can change at any time, so ask again for each thing that is printed.
+pub fn Sheet.of_output() -> Sheet {
+  usual = Sheet { columns: usual_columns, rows: usual_rows, support: terminal.palette(:output) }
+  :ok(columns, rows) = Terminal.size(:output) else return usual
+  if not Terminal.is_terminal(:output) or columns < 1 or rows < 1 { return usual }
+  Sheet { ..usual, columns, rows }
+}
 
 // Returns the line as it is printed, wrapped to fit and with a line break after each row.
 pub fn Sheet.print(self, line: [Span], now: Speech) -> Text {
