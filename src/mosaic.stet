@@ -203,15 +203,15 @@ pub fn Mosaic.draw(self, story: History, season: Size) -> tui.Frame {
   var frame = tui.Frame.new((@columns, @rows))
   for row in 0..@rows {
     for column in 0..@columns {
-      if palette.has_rich_color(@support) {
+      (character, style) = if palette.has_rich_color(@support) {
         upper = scene.stone(@spots[2 * row * @columns + column], @support)
         lower = scene.stone(@spots[(2 * row + 1) * @columns + column], @support)
-        both = tiles.two_tiles(upper, lower)
-        frame.put(column, row, both.text, both.style)
+        tiles.two_tiles(upper, lower)
       } else {
-        (character, style) = scene.character(@spots[row * @columns + column], @support)
-        frame.put(column, row, character, style)
+        scene.character(@spots[row * @columns + column], @support)
       }
+
+      frame.put(column, row, character, style)
     }
   }
 

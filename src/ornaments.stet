@@ -2,13 +2,13 @@
 import colors { ColorSupport }
 import extra/tui
 import ./palette { Rgb, dark }
-import ./tiles { noise, two_tiles }
+import ./tiles { noise }
 
 // Returns the rows of a band of the same night sky that is behind the face.
 pub fn frieze(columns: Size, rows: Size, support: ColorSupport) -> List<List<tui.Run>> {
   List.filled_by(rows, row => List.filled_by(columns, column => {
     if palette.has_rich_color(support) {
-      two_tiles(frieze_stone(column, 2 * row, rows), frieze_stone(column, 2 * row + 1, rows))
+      run_of(frieze_stone(column, 2 * row, rows), frieze_stone(column, 2 * row + 1, rows))
     } else {
       tui.Run { text: ["/", "\\"][(column + row) % 2], style: tui.Style { dim: true } }
     }
@@ -29,9 +29,14 @@ pub fn gilding(columns: Size, support: ColorSupport) -> List<tui.Run> {
     return [tui.Run { text: "-".repeat(columns), style: palette.engraved(support) }]
   }
 
-  List.filled_by(columns, column => two_tiles(gold_leaf(column, 0), gold_leaf(column, 1)))
+  List.filled_by(columns, column => run_of(gold_leaf(column, 0), gold_leaf(column, 1)))
 }
 
 fn gold_leaf(column: Int, row: Int) -> Rgb {
   palette.gold.mix(dark, noise(column, row) % 20 + (column + row) % 2 * 20)
+}
+
+fn run_of(upper: Rgb, lower: Rgb) -> tui.Run {
+  (text, style) = tiles.two_tiles(upper, lower)
+  tui.Run { text, style }
 }

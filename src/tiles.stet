@@ -14,6 +14,6 @@ pub fn noise(a: Int, b: Int) -> Noise {
 pub fn is_star(grain: Noise) -> Bool { grain < 22 }
 
 // With rich color, a character is two tiles, one above the other.
-pub fn two_tiles(upper: Rgb, lower: Rgb) -> tui.Run {
-  tui.Run { text: "▀", style: tui.Style { color: upper.color(), background: lower.color() } }
+pub fn two_tiles(upper: Rgb, lower: Rgb) -> (Str, tui.Style) {
+  ("▀", tui.Style { color: upper.color(), background: lower.color() })
 }
