@@ -88,8 +88,7 @@ pub fn opening(story: History) -> List<Line> {
   ]
 }
 
-// The ending's lines, in the order in which they are told. The question comes as if it were one
-// more.
+// The ending's lines, in the order in which they are told. The last question counts as one.
 pub type EndingLine =
   | arrival
   | deed
@@ -124,11 +123,10 @@ pub fn ending(story: History, line: EndingLine) -> Line {
 
   (warning, now) = (story.warning, story.last_speech())
   match line {
-    :arrival => [
-      plain("The message reaches {name_from(keepers, story)}, twelfth Keeper of the Words: "),
-    ]
-      + warning_line(warning, now)
-      + [plain(".")]
+    :arrival => {
+      keeper = "{name_from(keepers, story)}, twelfth Keeper of the Words"
+      [plain("The message reaches {keeper}: ")] + warning_line(warning, now) + [plain(".")]
+    }
     :deed => [gold("Solemnly, she {warning.deed(now)}")]
     :sequel => [plain(warning.noun.reading(now).sequel)]
     :disaster => [plain(warning.disaster)]
